@@ -1,0 +1,68 @@
+// The four players, and the handshape cards that they hold.
+import random { Rng }
+import ./words { Handshape }
+
+pub const seat_count = 4
+pub const hand_size = 3
+pub const copies = 4  // The deck has this many cards of each handshape.
+pub const deck_size = 16
+const pile_start = seat_count * hand_size
+
+pub table Seat | title: Str {
+  ines         | "Ines"
+  kofi         | "Kofi"
+  bea          | "Bea"
+  you          | "You"
+}
+
+// The seat that is this many places further around the circle.
+pub fn Seat.after(self, places: Size) -> Seat { Seat.all[(Int(self) + places) % seat_count] }
+
+pub type Hand = [Handshape; hand_size]
+pub type Slot = Int where 0 <= it < hand_size  // A position in a hand.
+
+// `cards` has each seat's hand in turn, and then the pile.
+pub type Deck { cards: [Handshape; deck_size] }
+  // No card appears or vanishes.
+  claim every handshape: Handshape { @cards.count(card => card == handshape) == copies }
+
+pub fn Deck.shuffled(edit rng: Rng) -> Deck {
+  var cards: [Handshape; deck_size] = [
+    :beak,
+    :beak,
+    :beak,
+    :beak,
+    :flat,
+    :flat,
+    :flat,
+    :flat,
+    :fist,
+    :fist,
+    :fist,
+    :fist,
+    :claw,
+    :claw,
+    :claw,
+    :claw,
+  ]
+  rng.shuffle(edit cards)
+  Deck { cards }
+}
+
+pub fn Deck.hand(self, seat: Seat) -> Hand {
+  first = Int(seat) * hand_size
+  [@cards[first], @cards[first + 1], @cards[first + 2]]
+}
+
+// Replaces a card with a random one from the pile, and puts the played card in the pile.
+pub fn Deck.play(edit self, seat: Seat, slot: Slot, edit rng: Rng) -> Handshape {
+  claim result == (old self).hand(seat)[slot]
+  claim every other: Seat, kept: Slot {
+    if other != seat or kept != slot { @hand(other)[kept] == (old self).hand(other)[kept] }
+  }
+
+  position = Int(seat) * hand_size + slot
+  played = @cards[position]
+  @cards.swap(position, pile_start + rng.below(deck_size - pile_start))
+  played
+}
