@@ -1,0 +1,132 @@
+// The rules of one night's joke: whose line it is, what a demand costs, and what gets retold.
+import random { Rng }
+import ./cards { Deck, Hand, Seat, Slot, seat_count }
+import ./jokes { Joke, Line }
+import ./words { Word }
+
+pub const starting_warmth = 30
+
+// What everyone saw happen to a line. The real word is only kept if the mitten came off.
+pub type Outcome = let_go | exposed(accuser: Seat, real: Word)
+
+// `outcomes` has one for each line that has been signed. Warmth can fall below zero.
+pub type Night {
+  pub readonly joke: Joke,
+  pub readonly outcomes: List<Outcome> = [],
+  opener: Seat,
+  deck: Deck,
+  warmth: [Int; seat_count] = [starting_warmth; seat_count],
+}
+  claim @outcomes.size <= @joke.lines.size
+
+  // Warmth only changes hands.
+  claim @warmth[0] + @warmth[1] + @warmth[2] + @warmth[3] == seat_count * starting_warmth
+
+  // Every exposed word fits the place and movement of its claim.
+  claim every index, outcome in @outcomes {
+    if outcome is :exposed(_, real) { real.looks_like(@joke.lines[index].word) }
+  }
+
+pub fn Night.new(joke: Joke, opener: Seat, edit rng: Rng) -> Night {
+  Night { joke, opener, deck: Deck.shuffled(edit rng) }
+}
+
+pub fn Night.is_over(self) -> Bool { @outcomes.size == @joke.lines.size }
+
+pub fn Night.warmth_of(self, seat: Seat) -> Int { @warmth[Int(seat)] }
+
+pub fn Night.hand(self, seat: Seat) -> Hand { @deck.hand(seat) }
+
+pub fn Night.signer_of(self, index: Size) -> Seat { @opener.after(index) }
+
+// Whose line is next.
+pub fn Night.signer(self) -> Seat { @signer_of(@outcomes.size) }
+
+// The line that is next. Its word is the only one that the signer can claim.
+pub fn Night.line(self) -> Line {
+  require not @is_over()
+
+  @joke.lines[@outcomes.size]
+}
+
+// The next line's stake, which is also its number.
+pub fn Night.stake(self) -> Int { @outcomes.size + 1 }
+
+// The word that the signer really makes by playing this card.
+pub fn Night.real_word(self, slot: Slot) -> Word {
+  require not @is_over()
+
+  @line().word.with_handshape(@hand(@signer())[slot])
+}
+
+// The signer plays the card in this slot, and the accuser, if there is one, has the mitten off.
+pub fn Night.play(edit self, slot: Slot, accuser: Seat?, edit rng: Rng) -> Outcome {
+  require not @is_over(), accuser != @signer()
+  spec signer = (old self).signer()
+  spec stake = (old self).stake()
+  spec card = (old self).hand(signer)[slot]
+  spec is_bluff = card != (old self).line().word.handshape
+
+  // The line is added to the joke, and it shows the card that was played only on demand.
+  claim @joke == old @joke and @outcomes == old @outcomes + [result]
+  claim match result {
+    :let_go => accuser is none
+    :exposed(by, real) => accuser == by and real.handshape == card
+  }
+
+  // A caught bluffer pays the stake to the accuser, and a wrong accuser pays it to the signer.
+  claim if accuser is some(by) {
+    @warmth_of(signer) == (old self).warmth_of(signer) + if is_bluff { -stake } else { stake }
+      and @warmth_of(by) == (old self).warmth_of(by) + if is_bluff { stake } else { -stake }
+  }
+
+  // Nobody gets colder unless they were caught lying, or accused someone who told the truth.
+  claim every seat: Seat {
+    if @warmth_of(seat) < (old self).warmth_of(seat) {
+      if is_bluff { seat == signer and accuser is not none } else { accuser == seat }
+    }
+  }
+
+  claim every seat: Seat {
+    if accuser is none or (seat != signer and accuser != seat) {
+      @warmth_of(seat) == (old self).warmth_of(seat)
+    }
+  }
+
+  // The stakes climb, and the turn passes on.
+  claim @stake() > stake > 0 and @signer() == signer.after(1)
+
+  (seat, claimed, amount) = (@signer(), @line().word, @stake())
+  real = claimed.with_handshape(@deck.play(seat, slot, edit rng))
+  by = accuser else {
+    @outcomes.push(:let_go)
+    return :let_go
+  }
+
+  (loser, winner) = if real == claimed { (by, seat) } else { (seat, by) }
+  @warmth[Int(loser)] -= amount
+  @warmth[Int(winner)] += amount
+  @outcomes.push(:exposed(by, real))
+  :exposed(by, real)
+}
+
+// The word that each line so far has in the retelling.
+pub fn Night.retold_words(self) -> List<Word> {
+  claim result.size == @outcomes.size
+  claim every index, outcome in @outcomes {
+    match outcome {
+      :let_go => result[index] == @joke.lines[index].word
+      :exposed(_, real) => result[index] == real
+    }
+  }
+
+  List.filled_by(@outcomes.size, index => match @outcomes[index] {
+    :let_go => @joke.lines[index].word
+    :exposed(_, real) => real
+  })
+}
+
+// Everyone who is at least as warm as all the others.
+pub fn Night.warmest(self) -> List<Seat> {
+  Seat.all.filter(seat => Seat.all.all(other => @warmth_of(other) <= @warmth_of(seat)))
+}
