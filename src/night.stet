@@ -2,7 +2,7 @@
 import random { Rng }
 import ./cards { Deck, Hand, Seat, Slot, seat_count }
 import ./jokes { Joke, Line }
-import ./words { Word }
+import ./words { Handshape, Word }
 
 pub const starting_warmth = 30
 
@@ -51,6 +51,30 @@ pub fn Night.line(self) -> Line {
 
 // The next line's stake, which is also its number.
 pub fn Night.stake(self) -> Int { @outcomes.size + 1 }
+
+// All that one player knows about the cards. Everyone knows the joke, so they know which
+// handshapes their own later lines will need.
+pub data View { hand: Hand, needed: Handshape, needed_later: List<Handshape>, stake: Int }
+
+pub fn Night.view(self, seat: Seat) -> View {
+  require not @is_over()
+
+  // The next line is the signer's, so their own next one is a full circle away.
+  wait = (Int(seat) - Int(@signer()) + seat_count - 1) % seat_count + 1
+  View {
+    hand: @hand(seat),
+    needed: @line().word.handshape,
+    needed_later: needs_from(@joke, @outcomes.size + wait),
+    stake: @stake(),
+  }
+}
+
+// The handshapes for one player's lines, starting with this one.
+fn needs_from(joke: Joke, first: Int) -> List<Handshape> {
+  var needs = List<Handshape>()
+  for index in first..joke.lines.size by seat_count { needs.push(joke.lines[index].word.handshape) }
+  needs
+}
 
 // The word that the signer really makes by playing this card.
 pub fn Night.real_word(self, slot: Slot) -> Word {

@@ -40,3 +40,9 @@ test "if no mitten comes off, everyone ties" {
   while not night.is_over() { expect night.play(0, none, edit rng) == :let_go }
   expect night.warmest() == Seat.all
 }
+
+test "a view has the handshapes that the player's own later lines need" {
+  var rng = random.new(1), night = Night.new(jokes.saga[0], :ines, edit rng)
+  expect night.view(:ines).needed_later == [:flat, :claw, :flat]  // week, rash, bus
+  expect night.view(:you).needed_later == [:claw, :beak, :beak, :beak]
+}

@@ -1,0 +1,33 @@
+import ./cards { Hand }
+import ./words { Handshape }
+
+// The view of someone who holds this hand when the line needs a beak.
+fn needing_beak(hand: Hand, later: [Handshape] = []) -> View {
+  View { hand, needed: :beak, needed_later: later, stake: 1 }
+}
+
+test "a friend who can tell the truth usually does" {
+  expect choose_card(needing_beak([:fist, :beak, :claw], [:flat, :beak])) == 1
+  expect choose_card(needing_beak([:fist, :beak, :beak], [:beak])) == 1
+}
+
+test "a friend bluffs to save their only card for a dearer line" {
+  expect choose_card(needing_beak([:beak, :fist, :claw], [:beak, :fist])) == 2
+}
+
+test "a bluff uses the card that will be missed least" {
+  expect choose_card(needing_beak([:flat, :fist, :claw], [:claw, :flat, :fist])) == 1
+  expect choose_card(needing_beak([:fist, :fist, :claw], [:fist, :claw])) == 1
+}
+
+test "friends count cards" {
+  for friend in Friend.all {
+    expect friend.demands(needing_beak([:beak, :beak, :beak]), 0)
+    expect not friend.demands(needing_beak([:flat, :fist, :claw]), 0)
+  }
+}
+
+test "only Kofi will accuse on nothing but a whim" {
+  view = needing_beak([:flat, :fist, :claw])
+  expect Friend.all.filter(friend => friend.demands(view, 100)) == [:kofi]
+}
