@@ -1,0 +1,34 @@
+// Reads what the player types. What a command does depends on the question that was asked.
+import ./cards { Slot }
+import ./words { Handshape, Word }
+
+// A card can be named by its number, by its handshape or by the word that it would really make.
+pub type Card = numbered(Slot) | shaped(Handshape) | making(Word)
+
+// The things that can be looked at between moves.
+pub type Topic = help | signs | joke
+
+pub type Command = blank | yes | no | off | play(Card) | show(Topic) | quit | unknown
+
+pub fn parse(line: [u8]) -> Command {
+  text = line.utf8() else return :unknown
+  lower = text.lower_ascii()
+  match lower.words().list() {
+    [] => :blank
+    ["y" | "yes" | "again"] => :yes
+    ["n" | "no" | "pass"] => :no
+    ["o" | "off"] | ["mitten" | "mittens", "off"] => :off
+    ["q" | "quit"] => :quit
+    ["?"] => :show(:help)
+    [name] if Topic.from_name(name) is some(topic) => :show(topic)
+    [name] | ["play", name] if parse_card(name) is some(card) => :play(card)
+    else => :unknown
+  }
+}
+
+fn parse_card(name: Str) -> Card? {
+  if Handshape.from_name(name) is some(handshape) { return :shaped(handshape) }
+  if Word.from_name(name) is some(word) { return :making(word) }
+  number = try name.to_int()
+  if 1 <= number <= cards.hand_size { :numbered(number - 1) } else { none }
+}
