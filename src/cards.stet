@@ -18,6 +18,16 @@ pub table Seat | title: Str {
 // The seat that is this many places further around the circle.
 pub fn Seat.after(self, places: Size) -> Seat { Seat.all[(Int(self) + places) % seat_count] }
 
+// The player's name as it's written after the start of a sentence.
+pub fn Seat.in_sentence(self) -> Str {
+  if self == :you { "you" } else { @title }
+}
+
+// The start of a sentence with a regular verb, such as "Bea loses" or "You lose".
+pub fn Seat.doing(self, verb: Str) -> Text {
+  if self == :you { "You {verb}" } else { "{@title} {verb}s" }
+}
+
 pub type Hand = [Handshape; hand_size]
 pub type Slot = Int where 0 <= it < hand_size  // A position in a hand.
 

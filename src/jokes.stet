@@ -6,8 +6,8 @@ pub data Line { before: Text, word: Word, after: Text }
 
 pub data Joke { title: Text, lines: List<Line> } where lines.size > 0
 
-// The line with this word in its gap. Capitals mark it as a sign, as they do in a gloss.
-pub fn Line.text_with(self, word: Word) -> Text { "{@before}{word.name.upper_ascii()}{@after}" }
+// The line with this word in its gap.
+pub fn Line.text_with(self, word: Word) -> Text { "{@before}{word.gloss()}{@after}" }
 
 // Reads a script in which each line has its word in square brackets.
 fn parse(title: Str, script: Str) -> Joke {

@@ -82,5 +82,8 @@ pub fn Word.with_handshape(self, handshape: Handshape) -> Word {
   Word.all[Int(self) - Int(@handshape) + Int(handshape)]
 }
 
+// The word in capitals, which is how a sign is written down.
+pub fn Word.gloss(self) -> Text { @name.upper_ascii() }
+
 // The part of the sign that shows through a mitten, such as "swept across the chin".
 pub fn Word.motion(self) -> Text { "{@movement.participle} the {@place.name}" }

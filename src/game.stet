@@ -1,0 +1,143 @@
+// One sitting: it takes the player's commands, and writes what happens on a page.
+import random { Rng }
+import ./cards { Seat, Slot }
+import ./commands { Card, Command }
+import ./friends
+import ./help
+import ./jokes
+import ./night { Night }
+import ./page { Page }
+import ./screens
+
+// What the game is waiting for. A friend's card is face down before the player is asked about it.
+type Phase = your_card | your_demand(face_down: Slot) | another_night | gone_home
+
+// A command that changes the game.
+type Move = play(Slot) | demand(face_down: Slot) | let_go(face_down: Slot) | next_night | go_home
+
+pub type Game { rng: Rng, night: Night, night_number: Int, first_joke: Size, phase: Phase }
+
+pub fn Game.new(seed: Int, edit page: Page) -> Game {
+  var rng = random.new(seed)
+  first_joke = rng.below(jokes.saga.size)
+  night = start_night(first_joke, 1, edit rng)
+  var game = Game { rng, night, night_number: 1, first_joke, phase: :your_card }
+  help.show_introduction(edit page)
+  screens.show_opening(edit page, game.night, 1)
+  game.advance(edit page)
+  game.ask(edit page)
+  game
+}
+
+// The jokes come in turn, and so does the punchline, which is the player's on the first night.
+fn start_night(first_joke: Size, number: Int, edit rng: Rng) -> Night {
+  joke = jokes.saga[(first_joke + number - 1) % jokes.saga.size]
+  Night.new(joke, Seat.you.after(number), edit rng)
+}
+
+pub fn Game.is_over(self) -> Bool { @phase is :gone_home }
+
+pub fn Game.respond(edit self, command: Command, edit page: Page) {
+  // A typo, or a look at something, changes nothing.
+  claim if command is :unknown | :show(_) { identical(self, old self) }
+
+  if @move_for(command) is some(move) {
+    @make(move, edit page)
+  } else {
+    @explain(command, edit page)
+  }
+
+  @ask(edit page)
+}
+
+fn Game.move_for(self, command: Command) -> Move? {
+  match (@phase, command) {
+    (_, :quit) | (:another_night, :no) => :go_home
+    (:another_night, :yes) => :next_night
+    (:your_card, :play(card)) => :play(try @slot_of(card))
+    (:your_demand(slot), :off | :yes) => :demand(slot)
+    (:your_demand(slot), :blank | :no) => :let_go(slot)
+    else => none
+  }
+}
+
+// Where the player holds this card, or none if they don't.
+fn Game.slot_of(self, card: Card) -> Slot? {
+  match card {
+    :numbered(slot) => slot
+    :shaped(handshape) => @night.hand(:you).find(handshape)
+    :making(word) if word.looks_like(@night.line().word) => @night.hand(:you).find(word.handshape)
+    :making(_) => none
+  }
+}
+
+// Answers a command that isn't a move.
+fn Game.explain(self, command: Command, edit page: Page) {
+  match (@phase, command) {
+    (_, :show(:help)) => help.show_help(edit page)
+    (_, :show(:signs)) => help.show_signs(edit page)
+    (_, :show(:joke)) => screens.show_joke(edit page, @night)
+    (:your_card, :play(:making(word))) if not word.looks_like(@night.line().word) => {
+      page.say("{word.gloss()} is {word.motion()}, and a mitten can't hide that.")
+    }
+    (:your_card, :play(_)) => page.say("You don't hold the card for that. Choose one that you do.")
+    (_, :blank) => {}
+    else => page.say("Three blank looks. (Type help for the commands.)")
+  }
+}
+
+fn Game.ask(self, edit page: Page) {
+  match @phase {
+    :your_card => screens.ask_for_card(edit page)
+    :your_demand(_) => screens.ask_for_demand(edit page, @night)
+    :another_night => screens.ask_for_another(edit page)
+    :gone_home => page.say("The goodbyes take another forty minutes.")
+  }
+}
+
+fn Game.make(edit self, move: Move, edit page: Page) {
+  match move {
+    :play(slot) => {
+      screens.show_your_claim(edit page, @night, slot)
+      @settle(slot, @friends_accuser(), edit page)
+    }
+    :demand(slot) => @settle(slot, Seat.you, edit page)
+    :let_go(slot) => @settle(slot, @friends_accuser(), edit page)
+    :next_night => {
+      @night_number += 1
+      @night = start_night(@first_joke, @night_number, edit @rng)
+      screens.show_opening(edit page, @night, @night_number)
+      @advance(edit page)
+    }
+    :go_home => @phase = :gone_home
+  }
+}
+
+// This isn't told which card is face down, so the friends can't be either.
+fn Game.friends_accuser(edit self) -> Seat? {
+  friends.first_accuser(@night, friends.random_moods(edit @rng))
+}
+
+fn Game.settle(edit self, slot: Slot, accuser: Seat?, edit page: Page) {
+  outcome = @night.play(slot, accuser, edit @rng)
+  screens.show_outcome(edit page, @night, outcome)
+  @advance(edit page)
+}
+
+// Goes on to the player's next decision.
+fn Game.advance(edit self, edit page: Page) {
+  if @night.is_over() {
+    screens.show_ending(edit page, @night)
+    @phase = :another_night
+    return
+  }
+
+  screens.show_line(edit page, @night)
+  if @night.signer() == :you {
+    screens.show_your_cards(edit page, @night)
+    @phase = :your_card
+  } else {
+    screens.show_friends_claim(edit page, @night)
+    @phase = :your_demand(friends.choose_card(@night.view(@night.signer())))
+  }
+}

@@ -1,0 +1,106 @@
+import ./words { Word }
+
+fn start(seed: Int) -> Game {
+  var page = Page.new()
+  Game.new(seed, edit page)
+}
+
+// Types a line, and returns what the game prints.
+fn Game.enter(edit self, line: Str) -> List<Text> {
+  var page = Page.new()
+  @respond(commands.parse(line), edit page)
+  page.lines
+}
+
+// Generators can't be compared, so this has the next number that the game would draw.
+fn Game.state(self) -> (Night, Phase, u64) {
+  var rng = copy @rng
+  (@night, @phase, rng.next())
+}
+
+// A game that is waiting for the player's first card.
+fn at_your_line(seed: Int) -> Game {
+  var game = start(seed)
+  for _ in 0..3 { _ = game.enter("") }
+  game
+}
+
+test "any commands can be typed at any time" (seed: Int, typed: List<Command>) {
+  var game = start(seed), page = Page.new()
+  for command in typed {
+    if not game.is_over() { game.respond(command, edit page) }
+  }
+
+  expect page.lines.all(line => line.size <= 78 and not line.has('\n'))
+}
+
+test "a word is played only if it fits what shows, and the card is held" (seed: Int) {
+  before = at_your_line(seed)
+  needed = before.night.line().word
+  for word in Word.all {
+    var game = copy before
+    printed = game.enter(word.name)
+    if (word.place, word.movement) != (needed.place, needed.movement) {
+      expect game.state() == before.state() and printed[0].ends_with("a mitten can't hide that.")
+    } else if not before.night.hand(:you).has(word.handshape) {
+      expect game.state() == before.state() and printed[0].starts_with("You don't hold")
+    } else {
+      expect printed[0]
+        == "You make a {word.handshape.name} in your mitten, and claim {needed.gloss()}."
+      expect game.night.outcomes.size == 4
+    }
+  }
+}
+
+test "an answer to the wrong question costs nothing" (seed: Int) {
+  var game = start(seed)
+  _ = game.enter(each("1", "goose", "beak"))
+  expect game.state() == start(seed).state()
+
+  game = at_your_line(seed)
+  _ = game.enter(each("", "off", "no"))
+  expect game.state() == at_your_line(seed).state()
+}
+
+test "the card that you put face down doesn't change who accuses you" (seed: Int) {
+  accusers = ["1", "2", "3"].map(card => {
+    var game = at_your_line(seed)
+    _ = game.enter(card)
+    if game.night.outcomes[3] is :exposed(accuser, _) { accuser.name } else { "nobody" }
+  })
+
+  expect accusers[0] == accusers[1] and accusers[1] == accusers[2]
+}
+
+test "the retelling is whole, with just the exposed wrong words" (seed: Int, demands: [Bool; 16]) {
+  var game = start(seed), expected = "", last = List<Text>()
+  for index, line in copy game.night.joke.lines {
+    slot = if game.phase is :your_demand(face_down) { face_down } else { 0 }
+    card = game.night.hand(game.night.signer())[slot]
+    last = game.enter(if index % 4 == 3 { "1" } else if demands[index] { "off" } else { "" })
+
+    is_exposed = last[..2].any(printed => printed.contains(" the mitten off."))
+    if demands[index] and index % 4 != 3 { expect last[0].starts_with("You demand") }
+    word = if is_exposed { line.word.with_handshape(card) } else { line.word }
+    if word != line.word { expected.add("* ") }
+    expected.add("{line.before}{word.name.upper_ascii()}{line.after} ")
+  }
+
+  expect last.join(" ").words().list().join(" ").contains(expected)
+}
+
+test "four nights have four jokes, and everyone gets a punchline" (seed: Int) {
+  var game = start(seed), titles = Set<Text>(), closers = List<Seat>()
+  for _ in 0..4 {
+    expect Seat.all.all(seat => game.night.warmth_of(seat) == 30)
+    _ = titles.add(game.night.joke.title)
+    closers.push(game.night.signer_of(15))
+    for _ in 0..16 {
+      _ = game.enter(if game.phase is :your_card { "1" } else { "off" })
+    }
+
+    _ = game.enter("yes")
+  }
+
+  expect titles.size == 4 and closers == [:you, :ines, :kofi, :bea]
+}

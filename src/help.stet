@@ -1,0 +1,45 @@
+// The introduction, the rules and the dictionary.
+import unicode
+import ./page { Page }
+import ./words { Handshape, Word }
+
+pub fn show_introduction(edit page: Page) {
+  page.say("MITTENS OFF")
+  page.gap()
+  page.say("""
+    The last bus is late. Under the one streetlamp that works, you and three Deaf friends are passing a joke around to keep warm.
+
+    A sign is a place, a movement and a handshape, and mittens hide the handshape. GOOSE, BISHOP and LANDLORD look identical. So on your line, play any card face down, and claim the word that the joke needs.
+
+    Anyone may demand the mitten off. Whoever was wrong loses warmth to whoever was right, and each line costs more than the last. The warmest of you gets the seat over the heater. Type help at any time.
+    """)
+}
+
+pub fn show_help(edit page: Page) {
+  page.gap()
+  page.say("On your line:")
+  page.item("  1, 2 or 3   ", "Play that card. Its handshape or its word will do too.")
+  page.say("On a friend's line:")
+  page.item("  off         ", "Demand the mitten off.")
+  page.item("  Enter       ", "Let it go. Another friend may still demand it.")
+  page.say("At any time:")
+  page.item("  joke        ", "The joke so far.")
+  page.item("  signs       ", "The dictionary.")
+  page.item("  quit        ", "Walk home.")
+  page.gap()
+  page.say("""
+    There are four each of beak, flat, fist and claw, and everyone holds three cards. So the more of a handshape you hold, the likelier it is that a friend who claims it is bluffing. Your friends count cards too.
+    """)
+  page.gap()
+}
+
+pub fn show_signs(edit page: Page) {
+  var rows: List<List<Text>> = [["In mittens"] + Handshape.all.map(shape => "{shape.name}")]
+  for word in Word.all.filter(each => each.handshape == :beak) {
+    rows.push([word.motion()] + Handshape.all.map(shape => "{word.with_handshape(shape).name}"))
+  }
+
+  page.gap()
+  for row in unicode.format_table(rows, []).lines() { page.say(row) }
+  page.gap()
+}
