@@ -3,25 +3,37 @@ import random { Rng }
 import ./cards { Seat, Slot }
 import ./commands { Card, Command }
 import ./friends
+import ./habits { Gesture, Habit, Secret }
 import ./help
 import ./jokes
 import ./night { Night }
 import ./page { Page }
 import ./screens
 
+// A card that is face down, and what everyone saw its signer do.
+data Sign { slot: Slot, gestures: List<Gesture> }
+
 // What the game is waiting for. A friend's card is face down before the player is asked about it.
-type Phase = your_card | your_demand(face_down: Slot) | another_night | gone_home
+type Phase = your_card | your_demand(Sign) | another_night | gone_home
 
 // A command that changes the game.
-type Move = play(Slot) | demand(face_down: Slot) | let_go(face_down: Slot) | next_night | go_home
+type Move = play(Slot) | demand(Sign) | let_go(Sign) | next_night | go_home
 
-pub type Game { rng: Rng, night: Night, night_number: Int, first_joke: Size, phase: Phase }
+pub type Game {
+  rng: Rng,
+  habits: List<Habit>,
+  night: Night,
+  night_number: Int,
+  first_joke: Size,
+  phase: Phase,
+}
 
 pub fn Game.new(seed: Int, edit page: Page) -> Game {
   var rng = random.new(seed)
   first_joke = rng.below(jokes.saga.size)
+  dealt = habits.deal_habits(edit rng)
   night = start_night(first_joke, 1, edit rng)
-  var game = Game { rng, night, night_number: 1, first_joke, phase: :your_card }
+  var game = Game { rng, habits: dealt, night, night_number: 1, first_joke, phase: :your_card }
   help.show_introduction(edit page)
   screens.show_opening(edit page, game.night, 1)
   game.advance(edit page)
@@ -55,8 +67,8 @@ fn Game.move_for(self, command: Command) -> Move? {
     (_, :quit) | (:another_night, :no) => :go_home
     (:another_night, :yes) => :next_night
     (:your_card, :play(card)) => :play(try @slot_of(card))
-    (:your_demand(slot), :off | :yes) => :demand(slot)
-    (:your_demand(slot), :blank | :no) => :let_go(slot)
+    (:your_demand(sign), :off | :yes) => :demand(sign)
+    (:your_demand(sign), :blank | :no) => :let_go(sign)
     else => none
   }
 }
@@ -101,8 +113,8 @@ fn Game.make(edit self, move: Move, edit page: Page) {
       screens.show_your_claim(edit page, @night, slot)
       @settle(slot, @friends_accuser(), edit page)
     }
-    :demand(slot) => @settle(slot, Seat.you, edit page)
-    :let_go(slot) => @settle(slot, @friends_accuser(), edit page)
+    :demand(sign) => @settle(sign.slot, Seat.you, edit page)
+    :let_go(sign) => @settle(sign.slot, @friends_accuser(), edit page)
     :next_night => {
       @night_number += 1
       @night = start_night(@first_joke, @night_number, edit @rng)
@@ -137,7 +149,21 @@ fn Game.advance(edit self, edit page: Page) {
     screens.show_your_cards(edit page, @night)
     @phase = :your_card
   } else {
+    sign = @friends_sign()
     screens.show_friends_claim(edit page, @night)
-    @phase = :your_demand(friends.choose_card(@night.view(@night.signer())))
+    screens.show_gestures(edit page, @night.signer(), sign.gestures)
+    @phase = :your_demand(sign)
   }
+}
+
+fn Game.friends_sign(edit self) -> Sign {
+  signer = @night.signer()
+  slot = friends.choose_card(@night.view(signer))
+  Sign { slot, gestures: habits.gestures(@habits, signer, @secret(slot), edit @rng) }
+}
+
+// What the signer really has, if they play this card.
+fn Game.secret(self, slot: Slot) -> Secret {
+  hand = @night.hand(@night.signer())
+  Secret { hand, card: hand[slot], needed: @night.line().word.handshape }
 }

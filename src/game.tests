@@ -75,7 +75,7 @@ test "the card that you put face down doesn't change who accuses you" (seed: Int
 test "the retelling is whole, with just the exposed wrong words" (seed: Int, demands: [Bool; 16]) {
   var game = start(seed), expected = "", last = List<Text>()
   for index, line in copy game.night.joke.lines {
-    slot = if game.phase is :your_demand(face_down) { face_down } else { 0 }
+    slot = if game.phase is :your_demand(sign) { sign.slot } else { 0 }
     card = game.night.hand(game.night.signer())[slot]
     last = game.enter(if index % 4 == 3 { "1" } else if demands[index] { "off" } else { "" })
 
@@ -103,4 +103,16 @@ test "four nights have four jokes, and everyone gets a punchline" (seed: Int) {
   }
 
   expect titles.size == 4 and closers == [:you, :ines, :kofi, :bea]
+}
+
+test "Ines's eyebrows are about the card that is then exposed" {
+  var raised = 0, bluffs = 0
+  for seed in 0..400 {
+    var page = Page.new(), game = Game.new(seed, edit page)
+    if not page.lines.has("  ~ Ines raises her eyebrows early.") { continue }
+    raised += 1
+    if game.enter("off").any(line => line.starts_with("A bluff.")) { bluffs += 1 }
+  }
+
+  expect raised > 100 and bluffs * 100 > raised * 80
 }

@@ -1,5 +1,6 @@
 // What the player is shown as a night goes by.
 import ./cards { Seat, Slot }
+import ./habits { Gesture }
 import ./night { Night, Outcome }
 import ./page { Page }
 import ./words { Handshape, Word }
@@ -29,6 +30,11 @@ pub fn show_friends_claim(edit page: Page, night: Night) {
   )
   others = Handshape.all.filter(handshape => handshape != word.handshape)
   page.say("It could be {others.map(other => word.with_handshape(other).name).join(" or ")}.")
+}
+
+pub fn show_gestures(edit page: Page, signer: Seat, gestures: [Gesture]) {
+  if gestures.is_empty() { page.item("  ~ ", "{signer.title} gives nothing away.") }
+  for gesture in gestures { page.item("  ~ ", "{signer.title} {gesture.action}.") }
 }
 
 pub fn ask_for_demand(edit page: Page, night: Night) {

@@ -1,0 +1,46 @@
+import random
+
+test "each friend has one habit of each kind" (seed: Int) {
+  var rng = random.new(seed)
+  habits = deal_habits(edit rng)
+  expect habits.size == 12 and habits.has(Habit { gesture: :eyebrows, meaning: :holding_nothing })
+  for seat in [Seat.ines, :kofi, :bea] {
+    meanings = habits.filter(habit => habit.gesture.owner == seat).map(habit => habit.meaning)
+    expect meanings.has(:holding_nothing) and meanings.has(:telling_truth)
+    expect meanings.has(:just_cold) and meanings.any(meaning => meaning is :making(_))
+  }
+}
+
+test "habits differ from one sitting to the next" {
+  var rng = random.new(1)
+  expect deal_habits(edit rng) != deal_habits(edit rng)
+}
+
+// How many of 1,000 signs have the gesture, when the line needs a beak.
+fn times_made(meaning: Meaning, hand: Hand, card: Handshape) -> Int {
+  var rng = random.new(1), times = 0
+  secret = Secret { hand, card, needed: :beak }
+  for _ in 0..1000 {
+    times += gestures([Habit { gesture: :hat, meaning }], :kofi, secret, edit rng).size
+  }
+
+  times
+}
+
+test "a tell comes from the real hand" {
+  nothing: Hand = [:flat, :fist, :claw]
+  something: Hand = [:beak, :fist, :claw]
+  expect times_made(:holding_nothing, nothing, :fist) > 750
+  expect times_made(:holding_nothing, something, each(Handshape.beak, :fist)) < 100
+  expect times_made(:telling_truth, something, :beak) > 500
+  expect times_made(:telling_truth, something, :fist) < 100
+  expect times_made(:making(:fist), something, :fist) > 750
+  expect times_made(:making(:fist), something, :beak) < 100
+  expect times_made(:just_cold, nothing, :fist) == times_made(:just_cold, something, :beak)
+}
+
+test "a friend makes only their own gestures" (seed: Int, signer: Seat, secret: Secret) {
+  var rng = random.new(seed)
+  habits = deal_habits(edit rng)
+  expect gestures(habits, signer, secret, edit rng).all(gesture => gesture.owner == signer)
+}
