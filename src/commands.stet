@@ -6,7 +6,7 @@ import ./words { Handshape, Word }
 pub type Card = numbered(Slot) | shaped(Handshape) | making(Word)
 
 // The things that can be looked at between moves.
-pub type Topic = help | signs | joke
+pub type Topic = help | signs | joke | guide
 
 pub type Command = blank | yes | no | off | play(Card) | show(Topic) | quit | unknown
 

@@ -3,6 +3,7 @@ import random { Rng }
 import ./cards { Seat, Slot }
 import ./commands { Card, Command }
 import ./friends
+import ./guide { Guide }
 import ./habits { Gesture, Habit, Secret }
 import ./help
 import ./jokes
@@ -22,6 +23,7 @@ type Move = play(Slot) | demand(Sign) | let_go(Sign) | next_night | go_home
 pub type Game {
   rng: Rng,
   habits: List<Habit>,
+  guide: Guide = Guide.new(),
   night: Night,
   night_number: Int,
   first_joke: Size,
@@ -88,6 +90,7 @@ fn Game.explain(self, command: Command, edit page: Page) {
   match (@phase, command) {
     (_, :show(:help)) => help.show_help(edit page)
     (_, :show(:signs)) => help.show_signs(edit page)
+    (_, :show(:guide)) => @guide.show(edit page)
     (_, :show(:joke)) => screens.show_joke(edit page, @night)
     (:your_card, :play(:making(word))) if not word.looks_like(@night.line().word) => {
       page.say("{word.gloss()} is {word.motion()}, and a mitten can't hide that.")
@@ -111,10 +114,10 @@ fn Game.make(edit self, move: Move, edit page: Page) {
   match move {
     :play(slot) => {
       screens.show_your_claim(edit page, @night, slot)
-      @settle(slot, @friends_accuser(), edit page)
+      @settle(Sign { slot, gestures: [] }, @friends_accuser(), edit page)
     }
-    :demand(sign) => @settle(sign.slot, Seat.you, edit page)
-    :let_go(sign) => @settle(sign.slot, @friends_accuser(), edit page)
+    :demand(sign) => @settle(sign, Seat.you, edit page)
+    :let_go(sign) => @settle(sign, @friends_accuser(), edit page)
     :next_night => {
       @night_number += 1
       @night = start_night(@first_joke, @night_number, edit @rng)
@@ -130,16 +133,27 @@ fn Game.friends_accuser(edit self) -> Seat? {
   friends.first_accuser(@night, friends.random_moods(edit @rng))
 }
 
-fn Game.settle(edit self, slot: Slot, accuser: Seat?, edit page: Page) {
-  outcome = @night.play(slot, accuser, edit @rng)
+fn Game.settle(edit self, sign: Sign, accuser: Seat?, edit page: Page) {
+  secret = @secret(sign.slot)
+  outcome = @night.play(sign.slot, accuser, edit @rng)
   screens.show_outcome(edit page, @night, outcome)
+  if accuser is some(seat) { @take_notes(sign.gestures, secret, seat, edit page) }
   @advance(edit page)
+}
+
+fn Game.take_notes(edit self, gestures: [Gesture], secret: Secret, accuser: Seat, edit page: Page) {
+  for habit in @habits {
+    if gestures.has(habit.gesture) and @guide.record(habit, secret, accuser == :you) {
+      page.item("  + ", "New in your field guide: {guide.entry(habit)}")
+    }
+  }
 }
 
 // Goes on to the player's next decision.
 fn Game.advance(edit self, edit page: Page) {
   if @night.is_over() {
     screens.show_ending(edit page, @night)
+    @guide.show(edit page)
     @phase = :another_night
     return
   }
@@ -151,7 +165,7 @@ fn Game.advance(edit self, edit page: Page) {
   } else {
     sign = @friends_sign()
     screens.show_friends_claim(edit page, @night)
-    screens.show_gestures(edit page, @night.signer(), sign.gestures)
+    screens.show_gestures(edit page, @night.signer(), sign.gestures, @guide)
     @phase = :your_demand(sign)
   }
 }

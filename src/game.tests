@@ -1,3 +1,4 @@
+import ./night { Outcome }
 import ./words { Word }
 
 fn start(seed: Int) -> Game {
@@ -115,4 +116,23 @@ test "Ines's eyebrows are about the card that is then exposed" {
   }
 
   expect raised > 100 and bluffs * 100 > raised * 80
+}
+
+test "the guide fills up with just the friends' real habits" (seed: Int) {
+  var game = start(seed)
+  for _ in 0..40 * 17 {
+    _ = game.enter(if game.phase is :your_card { "1" } else { "yes" })
+    expect game.guide.inked.all(habit => game.habits.has(habit))
+  }
+
+  expect game.guide.inked.size == 12
+}
+
+test "the guide learns nothing from a mitten that stays on" (seed: Int) {
+  var game = start(seed)
+  for _ in 0..16 {
+    before = game.guide
+    _ = game.enter(if game.phase is :your_card { "1" } else { "" })
+    if game.night.outcomes.last() == Outcome.let_go { expect game.guide == before }
+  }
 }

@@ -21,6 +21,8 @@ pub table Gesture | owner: Seat | action: Str {
 
 pub type Meaning = holding_nothing | telling_truth | making(Handshape) | just_cold
 
+pub const habit_count = 12
+
 pub data Habit { gesture: Gesture, meaning: Meaning }
 
 // What a signer really has: their whole hand, and the card from it that's in the mitten.

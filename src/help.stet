@@ -11,7 +11,7 @@ pub fn show_introduction(edit page: Page) {
 
     A sign is a place, a movement and a handshape, and mittens hide the handshape. GOOSE, BISHOP and LANDLORD look identical. So on your line, play any card face down, and claim the word that the joke needs.
 
-    Anyone may demand the mitten off. Whoever was wrong loses warmth to whoever was right, and each line costs more than the last. The warmest of you gets the seat over the heater. Type help at any time.
+    Anyone may demand the mitten off. Whoever was wrong loses warmth to whoever was right, and each line costs more than the last. The warmest of you gets the seat over the heater. Your friends are full of habits, so watch them. Type help at any time.
     """)
 }
 
@@ -23,12 +23,15 @@ pub fn show_help(edit page: Page) {
   page.item("  off         ", "Demand the mitten off.")
   page.item("  Enter       ", "Let it go. Another friend may still demand it.")
   page.say("At any time:")
+  page.item("  guide       ", "Your field guide to your friends' habits.")
   page.item("  joke        ", "The joke so far.")
   page.item("  signs       ", "The dictionary.")
   page.item("  quit        ", "Walk home.")
   page.gap()
   page.say("""
     There are four each of beak, flat, fist and claw, and everyone holds three cards. So the more of a handshape you hold, the likelier it is that a friend who claims it is bluffing. Your friends count cards too.
+
+    Watch what they do as they sign (~). Each has three tells, which are usually right, and one habit that means nothing. Catch a tell in the act with your own demand, or see it twice on someone else's, and it's inked into your guide.
     """)
   page.gap()
 }

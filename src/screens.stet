@@ -1,5 +1,6 @@
 // What the player is shown as a night goes by.
 import ./cards { Seat, Slot }
+import ./guide { Guide }
 import ./habits { Gesture }
 import ./night { Night, Outcome }
 import ./page { Page }
@@ -32,9 +33,12 @@ pub fn show_friends_claim(edit page: Page, night: Night) {
   page.say("It could be {others.map(other => word.with_handshape(other).name).join(" or ")}.")
 }
 
-pub fn show_gestures(edit page: Page, signer: Seat, gestures: [Gesture]) {
+pub fn show_gestures(edit page: Page, signer: Seat, gestures: [Gesture], known: Guide) {
   if gestures.is_empty() { page.item("  ~ ", "{signer.title} gives nothing away.") }
-  for gesture in gestures { page.item("  ~ ", "{signer.title} {gesture.action}.") }
+  for gesture in gestures {
+    reminder = known.meaning_of(gesture).map(meaning => " (Guide: {guide.occasion(meaning)}.)")
+    page.item("  ~ ", "{signer.title} {gesture.action}.{reminder else ""}")
+  }
 }
 
 pub fn ask_for_demand(edit page: Page, night: Night) {
