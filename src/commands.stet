@@ -1,5 +1,6 @@
 // Reads what the player types. What a command does depends on the question that was asked.
 import ./cards { Slot }
+import ./habits { Gesture }
 import ./words { Handshape, Word }
 
 // A card can be named by its number, by its handshape or by the word that it would really make.
@@ -8,7 +9,15 @@ pub type Card = numbered(Slot) | shaped(Handshape) | making(Word)
 // The things that can be looked at between moves.
 pub type Topic = help | signs | joke | guide
 
-pub type Command = blank | yes | no | off | play(Card) | show(Topic) | quit | unknown
+pub type Command =
+  | blank
+  | yes
+  | no
+  | off
+  | play(Card, manner: Gesture)
+  | show(Topic)
+  | quit
+  | unknown
 
 pub fn parse(line: [u8]) -> Command {
   text = line.utf8() else return :unknown
@@ -21,8 +30,17 @@ pub fn parse(line: [u8]) -> Command {
     ["q" | "quit"] => :quit
     ["?"] => :show(:help)
     [name] if Topic.from_name(name) is some(topic) => :show(topic)
-    [name] | ["play", name] if parse_card(name) is some(card) => :play(card)
-    else => :unknown
+    words => parse_play(words) else :unknown
+  }
+}
+
+fn parse_play(words: [Str]) -> Command? {
+  require not words.is_empty()
+
+  match if words[0] == "play" { words[1..] } else { words } {
+    [name] => :play(try parse_card(name), :deadpan)
+    [name, "big"] | ["big", name] => :play(try parse_card(name), :big)
+    else => none
   }
 }
 

@@ -2,15 +2,23 @@
 // which has nobody else's cards in it.
 import random { Rng }
 import ./cards { Seat, Slot, hand_size }
+import ./gossip { Gossip }
+import ./habits { Gesture }
 import ./night { Night, View }
 
 // A friend demands the mitten when their suspicion, in percent, reaches their `patience`. A mood
-// can move it by as much as `whimsy`, either way.
-pub table Friend | seat: Seat | patience: Int | whimsy: Int {
-  ines           | :ines      | 56            | 10
-  kofi           | :kofi      | 60            | 35
-  bea            | :bea       | 58            | 20
+// can move it by as much as `whimsy`, either way, and each point of a reputation by `memory`.
+pub table Friend | seat: Seat | patience: Int | whimsy: Int | memory: Int {
+  ines           | :ines      | 56            | 10          | 8
+  kofi           | :kofi      | 64            | 35          | 5
+  bea            | :bea       | 58            | 20          | 14
 }
+
+// Signing big draws this much suspicion, whatever its reputation.
+const showiness = 12
+
+// What everyone can see of a sign and remember about the signer, besides the claim.
+pub data Impression { gestures: List<Gesture>, gossip: Gossip }
 
 // The friend in this seat, or none if it's the player's.
 pub table friend_at(seat: Seat) -> Friend? {
@@ -65,35 +73,39 @@ table chance_of_nothing(copies_held: Int) -> Int {
   else => 77
 }
 
-fn Friend.demands(self, view: View, mood: Mood) -> Bool {
+fn Friend.demands(self, view: View, seen: Impression, mood: Mood) -> Bool {
   // They get more merciless toward the punchline.
-  suspicion = chance_of_nothing(held(view)) + view.stake / 2
+  var suspicion = chance_of_nothing(held(view)) + view.stake / 2
+  suspicion += @memory * seen.gestures.sum(gesture => Int(seen.gossip.reputation(gesture)))
+  if seen.gestures.has(:big) { suspicion += showiness }
   suspicion + @whimsy * mood / 100 >= @patience
 }
 
 // The first friend after the signer who wants the mitten off.
-pub fn first_accuser(night: Night, moods: Moods) -> Seat? {
+pub fn first_accuser(night: Night, seen: Impression, moods: Moods) -> Seat? {
   require not night.is_over()
   claim result != night.signer() and result != Seat.you
 
-  accuser_at(night, 1, moods) else accuser_at(night, 2, moods) else accuser_at(night, 3, moods)
+  accuser_at(night, 1, seen, moods)
+    else accuser_at(night, 2, seen, moods)
+    else accuser_at(night, 3, seen, moods)
 }
 
 // The seat that is this many places after the signer, if a friend there wants the mitten off.
-fn accuser_at(night: Night, places: Size, moods: Moods) -> Seat? {
+fn accuser_at(night: Night, places: Size, seen: Impression, moods: Moods) -> Seat? {
   require not night.is_over()
 
   seat = night.signer().after(places)
   friend = try friend_at(seat)
-  if friend.demands(night.view(seat), moods[Int(friend)]) { seat } else { none }
+  if friend.demands(night.view(seat), seen, moods[Int(friend)]) { seat } else { none }
 }
 
 // Whatever you hold, and whatever is in the pile, the friends do the same.
-pub proof fn your_cards_are_secret(a: Night, b: Night, moods: Moods) {
+pub proof fn your_cards_are_secret(a: Night, b: Night, seen: Impression, moods: Moods) {
   require not a.is_over(), a.joke == b.joke, a.outcomes == b.outcomes, a.signer() == b.signer()
   require every friend: Friend { a.hand(friend.seat) == b.hand(friend.seat) }
 
-  claim first_accuser(a, moods) == first_accuser(b, moods)
+  claim first_accuser(a, seen, moods) == first_accuser(b, seen, moods)
   claim every friend: Friend {
     choose_card(a.view(friend.seat)) == choose_card(b.view(friend.seat))
   }

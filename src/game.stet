@@ -2,7 +2,8 @@
 import random { Rng }
 import ./cards { Seat, Slot }
 import ./commands { Card, Command }
-import ./friends
+import ./friends { Impression }
+import ./gossip { Gossip }
 import ./guide { Guide }
 import ./habits { Gesture, Habit, Secret }
 import ./help
@@ -18,12 +19,13 @@ data Sign { slot: Slot, gestures: List<Gesture> }
 type Phase = your_card | your_demand(Sign) | another_night | gone_home
 
 // A command that changes the game.
-type Move = play(Slot) | demand(Sign) | let_go(Sign) | next_night | go_home
+type Move = play(Sign) | demand(Sign) | let_go(Sign) | next_night | go_home
 
 pub type Game {
   rng: Rng,
   habits: List<Habit>,
   guide: Guide = Guide.new(),
+  gossip: Gossip = Gossip.new(),
   night: Night,
   night_number: Int,
   first_joke: Size,
@@ -68,7 +70,8 @@ fn Game.move_for(self, command: Command) -> Move? {
   match (@phase, command) {
     (_, :quit) | (:another_night, :no) => :go_home
     (:another_night, :yes) => :next_night
-    (:your_card, :play(card)) => :play(try @slot_of(card))
+    (:your_card, :play(card, manner)) =>
+      :play(Sign { slot: try @slot_of(card), gestures: [manner] })
     (:your_demand(sign), :off | :yes) => :demand(sign)
     (:your_demand(sign), :blank | :no) => :let_go(sign)
     else => none
@@ -92,10 +95,11 @@ fn Game.explain(self, command: Command, edit page: Page) {
     (_, :show(:signs)) => help.show_signs(edit page)
     (_, :show(:guide)) => @guide.show(edit page)
     (_, :show(:joke)) => screens.show_joke(edit page, @night)
-    (:your_card, :play(:making(word))) if not word.looks_like(@night.line().word) => {
+    (:your_card, :play(:making(word), _)) if not word.looks_like(@night.line().word) => {
       page.say("{word.gloss()} is {word.motion()}, and a mitten can't hide that.")
     }
-    (:your_card, :play(_)) => page.say("You don't hold the card for that. Choose one that you do.")
+    (:your_card, :play(_, _)) =>
+      page.say("You don't hold the card for that. Choose one that you do.")
     (_, :blank) => {}
     else => page.say("Three blank looks. (Type help for the commands.)")
   }
@@ -112,12 +116,12 @@ fn Game.ask(self, edit page: Page) {
 
 fn Game.make(edit self, move: Move, edit page: Page) {
   match move {
-    :play(slot) => {
-      screens.show_your_claim(edit page, @night, slot)
-      @settle(Sign { slot, gestures: [] }, @friends_accuser(), edit page)
+    :play(sign) => {
+      screens.show_your_claim(edit page, @night, sign.slot, sign.gestures.has(:big))
+      @settle(sign, @friends_accuser(sign.gestures), edit page)
     }
     :demand(sign) => @settle(sign, Seat.you, edit page)
-    :let_go(sign) => @settle(sign, @friends_accuser(), edit page)
+    :let_go(sign) => @settle(sign, @friends_accuser(sign.gestures), edit page)
     :next_night => {
       @night_number += 1
       @night = start_night(@first_joke, @night_number, edit @rng)
@@ -129,8 +133,9 @@ fn Game.make(edit self, move: Move, edit page: Page) {
 }
 
 // This isn't told which card is face down, so the friends can't be either.
-fn Game.friends_accuser(edit self) -> Seat? {
-  friends.first_accuser(@night, friends.random_moods(edit @rng))
+fn Game.friends_accuser(edit self, gestures: [Gesture]) -> Seat? {
+  seen = Impression { gestures, gossip: @gossip }
+  friends.first_accuser(@night, seen, friends.random_moods(edit @rng))
 }
 
 fn Game.settle(edit self, sign: Sign, accuser: Seat?, edit page: Page) {
@@ -141,10 +146,20 @@ fn Game.settle(edit self, sign: Sign, accuser: Seat?, edit page: Page) {
   @advance(edit page)
 }
 
+// You and your friends all learn from a mitten that comes off.
 fn Game.take_notes(edit self, gestures: [Gesture], secret: Secret, accuser: Seat, edit page: Page) {
   for habit in @habits {
     if gestures.has(habit.gesture) and @guide.record(habit, secret, accuser == :you) {
       page.item("  + ", "New in your field guide: {guide.entry(habit)}")
+    }
+  }
+
+  for gesture in gestures {
+    if @gossip.record(gesture, secret.is_bluff()) and gesture.owner == :you {
+      page.item(
+        "  ! ",
+        "Bea shows you a page of her own guide: {guide.entry_on_you(gesture, secret)}",
+      )
     }
   }
 }

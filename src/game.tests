@@ -47,7 +47,7 @@ test "a word is played only if it fits what shows, and the card is held" (seed: 
       expect game.state() == before.state() and printed[0].starts_with("You don't hold")
     } else {
       expect printed[0]
-        == "You make a {word.handshape.name} in your mitten, and claim {needed.gloss()}."
+        == "You make a {word.handshape.name} in your mitten, and claim {needed.gloss()} with a straight face."
       expect game.night.outcomes.size == 4
     }
   }
@@ -64,9 +64,10 @@ test "an answer to the wrong question costs nothing" (seed: Int) {
 }
 
 test "the card that you put face down doesn't change who accuses you" (seed: Int) {
+  manner = each("", " big")
   accusers = ["1", "2", "3"].map(card => {
     var game = at_your_line(seed)
-    _ = game.enter(card)
+    _ = game.enter("{card}{manner}")
     if game.night.outcomes[3] is :exposed(accuser, _) { accuser.name } else { "nobody" }
   })
 
@@ -128,11 +129,25 @@ test "the guide fills up with just the friends' real habits" (seed: Int) {
   expect game.guide.inked.size == 12
 }
 
-test "the guide learns nothing from a mitten that stays on" (seed: Int) {
+test "nobody learns anything from a mitten that stays on" (seed: Int) {
   var game = start(seed)
   for _ in 0..16 {
-    before = game.guide
+    before = (game.guide, game.gossip)
     _ = game.enter(if game.phase is :your_card { "1" } else { "" })
-    if game.night.outcomes.last() == Outcome.let_go { expect game.guide == before }
+    if game.night.outcomes.last() == Outcome.let_go { expect (game.guide, game.gossip) == before }
   }
+}
+
+test "a player who only signs big when lying gets written up" {
+  var game = start(1), printed = List<Text>()
+  for _ in 0..3 * 17 {
+    if game.phase is not :your_card {
+      _ = game.enter("yes")
+    } else {
+      is_bluff = game.secret(0).is_bluff()
+      printed.append(game.enter(if is_bluff { "1 big" } else { "1" }).map(line => "{line.trim()}"))
+    }
+  }
+
+  expect printed.join(" ").contains("You, juvenile. Signs big when lying.")
 }

@@ -68,6 +68,12 @@ pub fn entry(habit: Habit) -> Text {
   "{heading}. {as_sentence(habit.gesture)} {occasion(habit.meaning)}."
 }
 
+// What your friends write about you, once they're sure that this gesture goes with such a sign.
+pub fn entry_on_you(gesture: Gesture, secret: Secret) -> Text {
+  when = if secret.is_bluff() { "when lying" } else { "when telling the truth" }
+  "You, juvenile. {as_sentence(gesture)} {when}."
+}
+
 pub fn Guide.show(self, edit page: Page) {
   page.gap()
   page.say("A FIELD GUIDE TO THE BUS STOP ({@inked.size} of {habits.habit_count} habits)")

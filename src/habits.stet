@@ -4,6 +4,7 @@ import random { Rng }
 import ./cards { Hand, Seat }
 import ./words { Handshape }
 
+// Yours are the last two, and you choose between them.
 pub table Gesture | owner: Seat | action: Str {
   eyebrows        | :ines       | "raises her eyebrows early"
   scarf           | :ines       | "straightens her scarf"
@@ -17,6 +18,8 @@ pub table Gesture | owner: Seat | action: Str {
   mint            | :bea        | "shifts her mint to the other cheek"
   lamp            | :bea        | "edges out of the lamplight"
   smile           | :bea        | "smiles like a saint"
+  deadpan         | :you        | "keeps a straight face"
+  big             | :you        | "signs big"
 }
 
 pub type Meaning = holding_nothing | telling_truth | making(Handshape) | just_cold

@@ -19,6 +19,10 @@ pub fn show_help(edit page: Page) {
   page.gap()
   page.say("On your line:")
   page.item("  1, 2 or 3   ", "Play that card. Its handshape or its word will do too.")
+  page.item(
+    "  1 big       ",
+    "Play it big. That tempts your friends to accuse you, until they've seen what you mean by it. They keep a guide too.",
+  )
   page.say("On a friend's line:")
   page.item("  off         ", "Demand the mitten off.")
   page.item("  Enter       ", "Let it go. Another friend may still demand it.")

@@ -59,11 +59,14 @@ pub fn show_your_cards(edit page: Page, night: Night) {
   if not later.is_empty() { page.say("Your later lines need: {later.join(", ")}.") }
 }
 
-pub fn ask_for_card(edit page: Page) { page.say("Which card goes in the mitten? (1, 2 or 3)") }
+pub fn ask_for_card(edit page: Page) {
+  page.say("Which card goes in the mitten? (1, 2 or 3, and add big to ham it up)")
+}
 
-pub fn show_your_claim(edit page: Page, night: Night, slot: Slot) {
+pub fn show_your_claim(edit page: Page, night: Night, slot: Slot, is_big: Bool) {
   card = night.hand(:you)[slot]
-  page.say("You make a {card.name} in your mitten, and claim {night.line().word.gloss()}.")
+  manner = if is_big { "from the shoulders" } else { "with a straight face" }
+  page.say("You make a {card.name} in your mitten, and claim {night.line().word.gloss()} {manner}.")
 }
 
 // Tells how the line that was just played ended.
