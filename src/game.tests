@@ -151,3 +151,51 @@ test "a player who only signs big when lying gets written up" {
 
   expect printed.join(" ").contains("You, juvenile. Signs big when lying.")
 }
+
+// Decides from the printed lines alone whether to demand a friend's mitten.
+fn is_suspicious(printed: [Text], reads_guide: Bool) -> Bool {
+  screen = printed.join(" ").words().list().join(" ")
+  sign = screen.split_text(" claims ").last() else panic("a split has a last part")
+  needed = words.Handshape.all.first_where(shape => sign.contains(": a {shape.name},"))
+    else panic("the claim names no handshape")
+  (_, some(hand)) = sign.cut_text("You hold") else panic("the hand isn't shown")
+
+  var evidence = hand.count(needed.name)
+  if reads_guide {
+    evidence += 2 * (sign.count("holding nothing") - sign.count("telling the truth"))
+    evidence += 2 * sign.count("there's a ") - 4 * sign.count("there's a {needed.name}")
+  }
+
+  evidence >= 2
+}
+
+// How many of 200 nights are won, in sittings of five, by a player who counts cards.
+fn nights_won(reads_guide: Bool) -> Int {
+  var wins = 0
+  for seed in 0..40 {
+    var page = Page.new(), game = Game.new(seed, edit page), printed = page.lines
+    for _ in 0..5 {
+      for _ in 0..16 {
+        printed = game.enter(
+          if game.phase is :your_card {
+            "{friends.choose_card(game.night.view(:you)) + 1}"
+          } else if is_suspicious(printed, reads_guide) {
+            "off"
+          } else {
+            ""
+          }
+        )
+      }
+
+      if game.night.warmest() == [Seat.you] { wins += 1 }
+      printed = game.enter("yes")
+    }
+  }
+
+  wins
+}
+
+test "the tells are worth learning, but don't make winning certain" {
+  (without, with_guide) = (nights_won(false), nights_won(true))
+  expect 30 <= without and without + 30 <= with_guide <= 150
+}
