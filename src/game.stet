@@ -173,7 +173,7 @@ fn Game.advance(edit self, edit page: Page) {
     return
   }
 
-  screens.show_line(edit page, @night)
+  screens.show_line(edit page, @night, @night_number)
   if @night.signer() == :you {
     screens.show_your_cards(edit page, @night)
     @phase = :your_card

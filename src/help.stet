@@ -1,5 +1,6 @@
 // The introduction, the rules and the dictionary.
 import unicode
+import ./banter
 import ./page { Page }
 import ./words { Handshape, Word }
 
@@ -8,6 +9,8 @@ pub fn show_introduction(edit page: Page) {
   page.gap()
   page.say("""
     The last bus is late. Under the one streetlamp that works, you and three Deaf friends are passing a joke around to keep warm.
+
+    {banter.cast}
 
     A sign is a place, a movement and a handshape, and mittens hide the handshape. GOOSE, BISHOP and LANDLORD look identical. So on your line, play any card face down, and claim the word that the joke needs.
 

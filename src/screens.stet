@@ -1,5 +1,7 @@
 // What the player is shown as a night goes by.
+import ./banter { Role }
 import ./cards { Seat, Slot }
+import ./friends
 import ./guide { Guide }
 import ./habits { Gesture }
 import ./night { Night, Outcome }
@@ -12,7 +14,12 @@ pub fn show_opening(edit page: Page, night: Night, number: Int) {
 }
 
 // Shows the next line, with the word that it needs.
-pub fn show_line(edit page: Page, night: Night) {
+pub fn show_line(edit page: Page, night: Night, night_number: Int) {
+  if banter.interlude(night_number, night.outcomes.size) is some(interlude) {
+    page.gap()
+    page.say(interlude)
+  }
+
   number = night.stake()
   name = if number == night.joke.lines.size { "THE PUNCHLINE" } else { "Line {number}" }
   page.gap()
@@ -30,7 +37,8 @@ pub fn show_friends_claim(edit page: Page, night: Night) {
     "{night.signer().title} claims {word.gloss()}: a {word.handshape.name}, {word.motion()}."
   )
   others = Handshape.all.filter(handshape => handshape != word.handshape)
-  page.say("It could be {others.map(other => word.with_handshape(other).name).join(" or ")}.")
+  lookalikes = others.map(other => word.with_handshape(other).name)
+  page.say("In mittens, it could just as well be {listed(lookalikes, "or")}.")
 }
 
 pub fn show_gestures(edit page: Page, signer: Seat, gestures: [Gesture], known: Guide) {
@@ -86,6 +94,19 @@ pub fn show_outcome(edit page: Page, night: Night, outcome: Outcome) {
   (loser, winner) = if real == line.word { (accuser, signer) } else { (signer, accuser) }
   verdict = if real == line.word { "It was true." } else { "A bluff." }
   page.say("{verdict} {loser.doing("lose")} {number} warmth to {winner.in_sentence()}.")
+  show_remark(edit page, signer, accuser, real != line.word, number)
+}
+
+// If both players are friends, they take turns to have the last word.
+fn show_remark(edit page: Page, signer: Seat, accuser: Seat, was_bluff: Bool, turn: Size) {
+  (speaker, role): (Seat, Role) = if accuser == :you or (signer != :you and turn % 8 < 4) {
+    (signer, if was_bluff { :was_caught } else { :was_honest })
+  } else {
+    (accuser, if was_bluff { :caught_one } else { :accused_wrongly })
+  }
+
+  friend = friends.friend_at(speaker) else panic("you can't accuse yourself")
+  page.say(banter.remark(friend, role, turn))
 }
 
 // Retells the joke so far. A star marks each line that has a wrong word.
@@ -102,15 +123,22 @@ pub fn show_joke(edit page: Page, night: Night) {
 
 pub fn show_ending(edit page: Page, night: Night) {
   page.gap()
-  page.say("Headlights! There is just time to tell it once through, exactly as it came out.")
+  page.say("The bus! There is just time to tell it once through, exactly as it came out.")
   show_joke(edit page, night)
+  retold = night.retold_words()
+  is_wrong = List.filled_by(retold.size, index => retold[index] != night.joke.lines[index].word)
+  page.say(banter.review(is_wrong.count(wrong => wrong), is_wrong.last() == true))
   page.say("Warmth: {warmth_row(night)}.")
   page.say(match night.warmest() {
     [winner] => "{winner.doing("get")} the seat over the heater."
-    tied => "It's a tie. Squeezed onto the seat over the heater: {names(tied)}."
+    tied => "It's a tie. Squeezed onto the seat over the heater: {listed(tied.map(seat => seat.in_sentence()), "and")}."
   })
 }
 
-fn names(seats: [Seat]) -> Text { seats.map(seat => seat.in_sentence()).join(" and ") }
+// Joins two or more names, as in "Ines, Bea and you".
+fn listed(names: [Str], conjunction: Str) -> Text {
+  last = names.size - 1
+  "{names[..last].join(", ")} {conjunction} {names[last]}"
+}
 
 pub fn ask_for_another(edit page: Page) { page.say("Same stop tomorrow? (yes or no)") }
