@@ -199,3 +199,12 @@ test "the tells are worth learning, but don't make winning certain" {
   (without, with_guide) = (nights_won(false), nights_won(true))
   expect 30 <= without and without + 30 <= with_guide <= 150
 }
+
+test "the teapot is explained, even on the player's own line" {
+  var game = start(11), printed = List<Text>()
+  for _ in 0..15 {
+    printed = game.enter(if game.phase is :your_card { "1" } else { "" })
+  }
+
+  expect printed.has("In mittens, it could just as well be bath, cannon or trombone.")
+}

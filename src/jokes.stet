@@ -88,7 +88,7 @@ const landlords_will = """
 const request_stop = """
   One freezing night, a goose and a bishop are waiting for the last [bus].
   According to the timetable, it will be one [minute].
-  Headlights! They tell each other so, and it glides by like a [canoe].
+  Headlights! They both sign what it is, and it glides by like a [canoe].
   The next night, the same. The bishop has a small [tantrum].
   By spring they are living on rainwater and one [sausage].
   The goose writes the company a stiff [letter].
@@ -96,7 +96,7 @@ const request_stop = """
   Years pass. The bishop's beard is let to a [ferret].
   Others join the queue. There are babies, feuds and a lovely [wedding].
   The shelter gets a second floor and a fitted [kitchen].
-  Every night the whole village spreads the good news, and it roars by with a [burp].
+  Every night they all tell each other it's coming, and it roars by with a [burp].
   In the end they block the road with somebody's [grandmother].
   Down climbs the driver, as red as a [lobster].
   'Forty years!' he writes, on the back of a [receipt].

@@ -36,6 +36,10 @@ pub fn show_friends_claim(edit page: Page, night: Night) {
   page.say(
     "{night.signer().title} claims {word.gloss()}: a {word.handshape.name}, {word.motion()}."
   )
+  show_lookalikes(edit page, word)
+}
+
+fn show_lookalikes(edit page: Page, word: Word) {
   others = Handshape.all.filter(handshape => handshape != word.handshape)
   lookalikes = others.map(other => word.with_handshape(other).name)
   page.say("In mittens, it could just as well be {listed(lookalikes, "or")}.")
@@ -57,6 +61,7 @@ pub fn ask_for_demand(edit page: Page, night: Night) {
 pub fn show_your_cards(edit page: Page, night: Night) {
   word = night.line().word
   page.say("Your line. {word.gloss()} is a {word.handshape.name}, {word.motion()}.")
+  show_lookalikes(edit page, word)
   for slot, card in night.hand(:you) {
     real = night.real_word(slot)
     verdict = if real == word { "the truth" } else { "a bluff: really {real.gloss()}" }
