@@ -39,11 +39,17 @@ pub fn random_moods(edit rng: Rng) -> Moods {
 // Tells the truth if possible, unless the only card for it is wanted on the signer's next line,
 // which is dearer. A bluff uses the card that will be missed least.
 pub fn choose_card(view: View) -> Slot {
+  spec copies = view.hand.count_of(view.needed)
+  claim (view.hand[result] == view.needed)
+    == (copies > 1 or (copies == 1 and view.needed_later.first() != view.needed))
+
   is_saving = view.needed_later.first() == view.needed and held(view) == 1
   if not is_saving and view.hand.find(view.needed) is some(slot) { return slot }
 
   var spare: Slot = 0
   for slot in 1..hand_size {
+    invariant if is_saving and view.hand[spare] == view.needed { slot == 1 and spare == 0 }
+
     if turns_until_wanted(view, slot) > turns_until_wanted(view, spare) { spare = slot }
   }
 
@@ -52,6 +58,11 @@ pub fn choose_card(view: View) -> Slot {
 
 // A second copy of a handshape isn't wanted until the second line that needs it.
 fn turns_until_wanted(view: View, slot: Slot) -> Int {
+  claim result >= 0
+  claim if view.needed_later.first() is some(next) {
+    (result == 0) == (view.hand[slot] == next and not view.hand[..slot].has(next))
+  }
+
   card = view.hand[slot]
   var copies_ahead = view.hand[..slot].count(other => other == card)
   for turns, needed in view.needed_later {
@@ -86,10 +97,23 @@ pub fn first_accuser(night: Night, seen: Impression, moods: Moods) -> Seat? {
   require not night.is_over()
   claim result != night.signer() and result != Seat.you
 
+  // The accuser wants it off, and no friend who wants it off is passed over.
+  claim every friend: Friend {
+    wants_it_off = friend.demands(night.view(friend.seat), seen, moods[Int(friend)])
+    if result == friend.seat {
+      wants_it_off
+    } else if wants_it_off and friend.seat != night.signer() {
+      result is some(by)
+        and places_after(night.signer(), by) < places_after(night.signer(), friend.seat)
+    }
+  }
+
   accuser_at(night, 1, seen, moods)
     else accuser_at(night, 2, seen, moods)
     else accuser_at(night, 3, seen, moods)
 }
+
+spec fn places_after(signer: Seat, seat: Seat) -> Int { (Int(seat) - Int(signer) + 4) % 4 }
 
 // The seat that is this many places after the signer, if a friend there wants the mitten off.
 fn accuser_at(night: Night, places: Size, seen: Impression, moods: Moods) -> Seat? {

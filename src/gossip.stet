@@ -16,6 +16,13 @@ pub fn Gossip.reputation(self, gesture: Gesture) -> Reputation { @reputations.ge
 // Notes a gesture that came with an exposed sign. Returns true if that has made the friends sure
 // of what it means.
 pub fn Gossip.record(edit self, gesture: Gesture, was_bluff: Bool) -> Bool {
+  // This gesture's reputation moves one step, as far as its range allows, and no other moves.
+  spec step = if was_bluff { 1 } else { -1 }
+  claim @reputation(gesture) == max(-2, min((old self).reputation(gesture) + step, 2))
+  claim every other: Gesture {
+    other == gesture or @reputation(other) == (old self).reputation(other)
+  }
+
   before = @reputation(gesture)
   after = if was_bluff { min(before + 1, strongest) } else { max(before - 1, -strongest) }
   @reputations[gesture] = after

@@ -28,6 +28,9 @@ pub type Night {
   }
 
 pub fn Night.new(joke: Joke, opener: Seat, edit rng: Rng) -> Night {
+  claim result.joke == joke and result.outcomes.is_empty() and result.signer() == opener
+  claim every seat: Seat { result.warmth_of(seat) == 30 }
+
   Night { joke, opener, deck: Deck.shuffled(edit rng) }
 }
 
@@ -117,6 +120,11 @@ pub fn Night.play(edit self, slot: Slot, accuser: Seat?, edit rng: Rng) -> Outco
     }
   }
 
+  // Only the played card is replaced.
+  claim every seat: Seat, kept: Slot {
+    if seat != signer or kept != slot { @hand(seat)[kept] == (old self).hand(seat)[kept] }
+  }
+
   // The stakes climb, and the turn passes on.
   claim @stake() > stake > 0 and @signer() == signer.after(1)
 
@@ -152,5 +160,11 @@ pub fn Night.retold_words(self) -> List<Word> {
 
 // Everyone who is at least as warm as all the others.
 pub fn Night.warmest(self) -> List<Seat> {
+  // Somebody always wins, a tie is shared, and nobody wins while someone else is warmer.
+  claim not result.is_empty()
+  claim every seat: Seat {
+    result.has(seat) == every other: Seat { @warmth_of(seat) >= @warmth_of(other) }
+  }
+
   Seat.all.filter(seat => Seat.all.all(other => @warmth_of(other) <= @warmth_of(seat)))
 }
