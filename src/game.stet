@@ -1,14 +1,16 @@
 // One sitting: it takes the player's commands, and writes what happens on a page.
+part turns
+
 import random { Rng }
 import ./cards { Seat, Slot }
 import ./commands { Card, Command }
-import ./friends { Impression }
+import ./friends { Impression, Moods }
 import ./gossip { Gossip }
 import ./guide { Guide }
 import ./habits { Gesture, Habit, Secret }
 import ./help
 import ./jokes
-import ./night { Night }
+import ./night { Night, Outcome }
 import ./page { Page }
 import ./screens
 
@@ -33,6 +35,8 @@ pub type Game {
 }
 
 pub fn Game.new(seed: Int, edit page: Page) -> Game {
+  claim result.is_in_step() and is_fresh(result.night)
+
   var rng = random.new(seed)
   first_joke = rng.below(jokes.saga.size)
   dealt = habits.deal_habits(edit rng)
@@ -54,8 +58,24 @@ fn start_night(first_joke: Size, number: Int, edit rng: Rng) -> Night {
 pub fn Game.is_over(self) -> Bool { @phase is :gone_home }
 
 pub fn Game.respond(edit self, command: Command, edit page: Page) {
+  proved require @is_in_step()
+  claim @is_in_step()
+
   // A typo, or a look at something, changes nothing.
   claim if command is :unknown | :show(_) { identical(self, old self) }
+
+  // A move settles one line, with the card that was put down and the accuser whose turn it was.
+  // Apart from going home and starting the next night, no other command changes anything.
+  spec before = old self
+  claim if before.slot_played_by(command) is some(slot) {
+    is_settled(before.night, slot, before.accuser_after(command), @night)
+  } else if before.is_left_by(command) {
+    identical(self, Game { ..before, phase: :gone_home })
+  } else if before.phase is :another_night and command is :yes {
+    is_fresh(@night) and @night_number == before.night_number + 1
+  } else {
+    identical(self, before)
+  }
 
   if @move_for(command) is some(move) {
     @make(move, edit page)
@@ -67,6 +87,8 @@ pub fn Game.respond(edit self, command: Command, edit page: Page) {
 }
 
 fn Game.move_for(self, command: Command) -> Move? {
+  proved require @is_in_step()
+
   match (@phase, command) {
     (_, :quit) | (:another_night, :no) => :go_home
     (:another_night, :yes) => :next_night
@@ -80,6 +102,13 @@ fn Game.move_for(self, command: Command) -> Move? {
 
 // Where the player holds this card, or none if they don't.
 fn Game.slot_of(self, card: Card) -> Slot? {
+  proved require not @night.is_over()
+  claim if result is some(slot) {
+    @is_name_of(card, slot)
+  } else {
+    every slot: Slot { not @is_name_of(card, slot) }
+  }
+
   match card {
     :numbered(slot) => slot
     :shaped(handshape) => @night.hand(:you).find(handshape)
@@ -166,6 +195,9 @@ fn Game.take_notes(edit self, gestures: [Gesture], secret: Secret, accuser: Seat
 
 // Goes on to the player's next decision.
 fn Game.advance(edit self, edit page: Page) {
+  claim @is_in_step()
+  claim identical(self, Game { ..old self, phase: @phase, rng: @rng })
+
   if @night.is_over() {
     screens.show_ending(edit page, @night)
     @guide.show(edit page)
