@@ -33,6 +33,8 @@ pub type Game {
   first_joke: Size,
   phase: Phase,
 }
+  // The guide never inks in a habit that your friends don't have.
+  claim every habit in @guide.inked { @habits.has(habit) }
 
 pub fn Game.new(seed: Int, edit page: Page) -> Game {
   claim result.is_in_step() and is_fresh(result.night)
@@ -75,6 +77,21 @@ pub fn Game.respond(edit self, command: Command, edit page: Page) {
     is_fresh(@night) and @night_number == before.night_number + 1
   } else {
     identical(self, before)
+  }
+
+  // The habits, the guide and the friends' memories last for the sitting, and only a mitten that
+  // comes off teaches anyone anything.
+  claim @habits == before.habits and before.guide.inked.is_prefix_of(@guide.inked)
+  claim if before.slot_played_by(command) is some(slot)
+      and before.accuser_after(command) is not none {
+    is_remembered(
+      before.gossip,
+      before.gestures_with(command),
+      is_bluff(before.night, slot),
+      @gossip,
+    )
+  } else {
+    identical(@gossip, before.gossip) and identical(@guide, before.guide)
   }
 
   if @move_for(command) is some(move) {
@@ -177,13 +194,19 @@ fn Game.settle(edit self, sign: Sign, accuser: Seat?, edit page: Page) {
 
 // You and your friends all learn from a mitten that comes off.
 fn Game.take_notes(edit self, gestures: [Gesture], secret: Secret, accuser: Seat, edit page: Page) {
+  claim identical(self, Game { ..old self, guide: @guide, gossip: @gossip })
+  claim (old @guide.inked).is_prefix_of(@guide.inked)
+  claim is_remembered(old @gossip, gestures, secret.is_bluff(), @gossip)
+
   for habit in @habits {
     if gestures.has(habit.gesture) and @guide.record(habit, secret, accuser == :you) {
       page.item("  + ", "New in your field guide: {guide.entry(habit)}")
     }
   }
 
-  for gesture in gestures {
+  for done, gesture in gestures {
+    invariant is_remembered(old @gossip, gestures[..done], secret.is_bluff(), @gossip)
+
     if @gossip.record(gesture, secret.is_bluff()) and gesture.owner == :you {
       page.item(
         "  ! ",

@@ -138,6 +138,20 @@ test "nobody learns anything from a mitten that stays on" (seed: Int) {
   }
 }
 
+test "the guide and the friends' memories last from one night to the next" (seed: Int) {
+  var game = start(seed)
+  for _ in 0..3 {
+    for _ in 0..16 {
+      _ = game.enter(if game.phase is :your_card { "1" } else { "off" })
+    }
+
+    before = (game.habits, game.guide, game.gossip)
+    expect game.guide != Guide.new() and game.gossip != Gossip.new()
+    _ = game.enter("yes")
+    expect game.night.outcomes.is_empty() and (game.habits, game.guide, game.gossip) == before
+  }
+}
+
 test "a player who only signs big when lying gets written up" {
   var game = start(1), printed = List<Text>()
   for _ in 0..3 * 17 {

@@ -43,21 +43,40 @@ spec fn Game.is_left_by(self, command: Command) -> Bool {
 
 // Who has the mitten off. You get the first chance.
 spec fn Game.accuser_after(self, command: Command) -> Seat? {
-  match (@phase, command) {
-    (:your_card, :play(_, manner)) => @friend_who_accuses([manner])
-    (:your_demand(_), :off | :yes) => Seat.you
-    (:your_demand(sign), _) => @friend_who_accuses(sign.gestures)
-    else => none
-  }
+  if @phase is :your_demand(_) and command is :off | :yes { return Seat.you }
+  seen = Impression { gestures: @gestures_with(command), gossip: @gossip }
+  friends.first_accuser(@night, seen, next_moods(@rng))
 }
 
-spec fn Game.friend_who_accuses(self, gestures: List<Gesture>) -> Seat? {
-  friends.first_accuser(@night, Impression { gestures, gossip: @gossip }, next_moods(@rng))
+// What everyone saw the signer do, on the line that this command ends.
+spec fn Game.gestures_with(self, command: Command) -> List<Gesture> {
+  match (@phase, command) {
+    (:your_demand(sign), _) => sign.gestures
+    (_, :play(_, manner)) => [manner]
+    else => []
+  }
 }
 
 fn next_moods(rng: Rng) -> Moods {
   var ahead = copy rng
   friends.random_moods(edit ahead)
+}
+
+spec fn is_bluff(night: Night, slot: Slot) -> Bool {
+  night.hand(night.signer())[slot] != night.line().word.handshape
+}
+
+// Whether each of these gestures has moved a step toward what it went with, and no other has moved.
+spec fn is_remembered(before: Gossip, gestures: [Gesture], was_bluff: Bool, after: Gossip) -> Bool {
+  every gesture: Gesture {
+    steps = gestures.count_of(gesture)
+    after.reputation(gesture)
+      == if was_bluff {
+        min(before.reputation(gesture) + steps, 2)
+      } else {
+        max(before.reputation(gesture) - steps, -2)
+      }
+  }
 }
 
 // Whether `after` is `before` with one more line, on which the signer played the card in this slot.
@@ -71,13 +90,7 @@ spec fn is_settled(before: Night, slot: Slot, accuser: Seat?, after: Night) -> B
   }
 
   number = before.outcomes.size + 1
-  signers_gain = if accuser is none {
-    0
-  } else if card == claimed.handshape {
-    number
-  } else {
-    -number
-  }
+  signers_gain = if accuser is none { 0 } else if is_bluff(before, slot) { -number } else { number }
 
   accuser != signer
     and after.joke == before.joke
