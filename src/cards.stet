@@ -71,8 +71,23 @@ pub fn Deck.play(edit self, seat: Seat, slot: Slot, edit rng: Rng) -> Handshape 
     if other != seat or kept != slot { @hand(other)[kept] == (old self).hand(other)[kept] }
   }
 
+  // The new card is drawn blind: only the generator decides which of the pile's four it is.
+  spec drawn = draw(old rng)
+  claim @hand(seat)[slot] == (old self).pile_card(drawn.0) and identical(rng, drawn.1)
+
   position = Int(seat) * hand_size + slot
   played = @cards[position]
   @cards.swap(position, pile_start + rng.below(deck_size - pile_start))
   played
+}
+
+pub type PileSlot = Int where 0 <= it < 4
+
+pub spec fn Deck.pile_card(self, slot: PileSlot) -> Handshape { @cards[12 + slot] }
+
+// For claims: the place in the pile that this generator picks next, and the generator afterward.
+pub fn draw(rng: Rng) -> (PileSlot, Rng) {
+  var ahead = copy rng
+  slot = ahead.below(4)
+  (slot, ahead)
 }

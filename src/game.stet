@@ -38,6 +38,7 @@ pub type Game {
 
 pub fn Game.new(seed: Int, edit page: Page) -> Game {
   claim result.is_in_step() and is_fresh(result.night)
+  claim any rng: Rng { result.has_real_tells(rng) }
 
   var rng = random.new(seed)
   first_joke = rng.below(jokes.saga.size)
@@ -46,7 +47,9 @@ pub fn Game.new(seed: Int, edit page: Page) -> Game {
   var game = Game { rng, habits: dealt, night, night_number: 1, first_joke, phase: :your_card }
   help.show_introduction(edit page)
   screens.show_opening(edit page, game.night, 1)
+  spec first_rng = game.rng
   game.advance(edit page)
+  prove game.has_real_tells(first_rng)
   game.ask(edit page)
   game
 }
@@ -69,19 +72,34 @@ pub fn Game.respond(edit self, command: Command, edit page: Page) {
   // A move settles one line, with the card that was put down and the accuser whose turn it was.
   // Apart from going home and starting the next night, no other command changes anything.
   spec before = old self
+  spec is_next_night = before.phase is :another_night and command is :yes
   claim if before.slot_played_by(command) is some(slot) {
     is_settled(before.night, slot, before.accuser_after(command), @night)
   } else if before.is_left_by(command) {
     identical(self, Game { ..before, phase: :gone_home })
-  } else if before.phase is :another_night and command is :yes {
-    is_fresh(@night) and @night_number == before.night_number + 1
+  } else if is_next_night {
+    is_fresh(@night)
   } else {
     identical(self, before)
   }
 
+  // Cards are drawn and dealt blind, and the next friend's tells come from their real hand.
+  claim if before.slot_played_by(command) is some(slot) {
+    (drawn, rng) = cards.draw(before.rng_after_demands(command))
+    @night.hand(before.night.signer())[slot] == before.night.pile_card(drawn)
+      and @has_real_tells(rng)
+  }
+
+  claim @night_number == before.night_number + if is_next_night { 1 } else { 0 }
+  claim if is_next_night {
+    (night, rng) = deal(@first_joke, @night_number, before.rng)
+    identical(@night, night) and @has_real_tells(rng)
+  }
+
   // The habits, the guide and the friends' memories last for the sitting, and only a mitten that
   // comes off teaches anyone anything.
-  claim @habits == before.habits and before.guide.inked.is_prefix_of(@guide.inked)
+  claim @habits == before.habits and @first_joke == before.first_joke
+  claim before.guide.inked.is_prefix_of(@guide.inked)
   claim if before.slot_played_by(command) is some(slot)
       and before.accuser_after(command) is not none {
     is_remembered(
@@ -185,6 +203,12 @@ fn Game.friends_accuser(edit self, gestures: [Gesture]) -> Seat? {
 }
 
 fn Game.settle(edit self, sign: Sign, accuser: Seat?, edit page: Page) {
+  spec before = old self
+  spec drawn = cards.draw(before.rng)
+  claim is_settled(before.night, sign.slot, accuser, @night)
+  claim @night.hand(before.night.signer())[sign.slot] == before.night.pile_card(drawn.0)
+  claim @is_in_step() and @has_real_tells(drawn.1)
+
   secret = @secret(sign.slot)
   outcome = @night.play(sign.slot, accuser, edit @rng)
   screens.show_outcome(edit page, @night, outcome)
@@ -218,7 +242,7 @@ fn Game.take_notes(edit self, gestures: [Gesture], secret: Secret, accuser: Seat
 
 // Goes on to the player's next decision.
 fn Game.advance(edit self, edit page: Page) {
-  claim @is_in_step()
+  claim @is_in_step() and @has_real_tells(old @rng)
   claim identical(self, Game { ..old self, phase: @phase, rng: @rng })
 
   if @night.is_over() {

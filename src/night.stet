@@ -1,6 +1,6 @@
 // The rules of one night's joke: whose line it is, what a demand costs, and what gets retold.
 import random { Rng }
-import ./cards { Deck, Hand, Seat, Slot, seat_count }
+import ./cards { Deck, Hand, PileSlot, Seat, Slot, seat_count }
 import ./jokes { Joke, Line }
 import ./words { Handshape, Word }
 
@@ -39,6 +39,8 @@ pub fn Night.is_over(self) -> Bool { @outcomes.size == @joke.lines.size }
 pub fn Night.warmth_of(self, seat: Seat) -> Int { @warmth[Int(seat)] }
 
 pub fn Night.hand(self, seat: Seat) -> Hand { @deck.hand(seat) }
+
+pub spec fn Night.pile_card(self, slot: PileSlot) -> Handshape { @deck.pile_card(slot) }
 
 pub fn Night.signer_of(self, index: Size) -> Seat { @opener.after(index) }
 
@@ -120,7 +122,9 @@ pub fn Night.play(edit self, slot: Slot, accuser: Seat?, edit rng: Rng) -> Outco
     }
   }
 
-  // Only the played card is replaced.
+  // Only the played card is replaced, by a blind draw from the pile.
+  spec drawn = cards.draw(old rng)
+  claim @hand(signer)[slot] == (old self).pile_card(drawn.0) and identical(rng, drawn.1)
   claim every seat: Seat, kept: Slot {
     if seat != signer or kept != slot { @hand(seat)[kept] == (old self).hand(seat)[kept] }
   }

@@ -43,9 +43,32 @@ spec fn Game.is_left_by(self, command: Command) -> Bool {
 
 // Who has the mitten off. You get the first chance.
 spec fn Game.accuser_after(self, command: Command) -> Seat? {
-  if @phase is :your_demand(_) and command is :off | :yes { return Seat.you }
+  if @is_your_demand(command) { return Seat.you }
   seen = Impression { gestures: @gestures_with(command), gossip: @gossip }
-  friends.first_accuser(@night, seen, next_moods(@rng))
+  friends.first_accuser(@night, seen, draw_moods(@rng).0)
+}
+
+spec fn Game.is_your_demand(self, command: Command) -> Bool {
+  @phase is :your_demand(_) and command is :off | :yes
+}
+
+spec fn Game.rng_after_demands(self, command: Command) -> Rng {
+  if @is_your_demand(command) { @rng } else { draw_moods(@rng).1 }
+}
+
+// Whether a friend's gestures are those that their habits make of their real hand and their
+// face-down card, where `rng` is the generator as the line began.
+spec fn Game.has_real_tells(self, rng: Rng) -> Bool {
+  match @phase {
+    :your_demand(sign) => {
+      hand = @night.hand(@night.signer())
+      secret = Secret { hand, card: hand[sign.slot], needed: @night.line().word.handshape }
+      (gestures, rng_after) = draw_gestures(@habits, @night.signer(), secret, rng)
+      sign.gestures == gestures and identical(@rng, rng_after)
+    }
+    :your_card | :another_night => identical(@rng, rng)
+    :gone_home => false
+  }
 }
 
 // What everyone saw the signer do, on the line that this command ends.
@@ -55,11 +78,6 @@ spec fn Game.gestures_with(self, command: Command) -> List<Gesture> {
     (_, :play(_, manner)) => [manner]
     else => []
   }
-}
-
-fn next_moods(rng: Rng) -> Moods {
-  var ahead = copy rng
-  friends.random_moods(edit ahead)
 }
 
 spec fn is_bluff(night: Night, slot: Slot) -> Bool {
@@ -103,4 +121,23 @@ spec fn is_settled(before: Night, slot: Slot, accuser: Seat?, after: Night) -> B
     and every seat: Seat, kept: Slot {
       (seat == signer and kept == slot) or after.hand(seat)[kept] == before.hand(seat)[kept]
     }
+}
+
+// A claim can't edit a generator, so each of these returns what it drew, and the generator after.
+fn draw_moods(rng: Rng) -> (Moods, Rng) {
+  var ahead = copy rng
+  moods = friends.random_moods(edit ahead)
+  (moods, ahead)
+}
+
+fn draw_gestures(dealt: [Habit], signer: Seat, secret: Secret, rng: Rng) -> (List<Gesture>, Rng) {
+  var ahead = copy rng
+  gestures = habits.gestures(dealt, signer, secret, edit ahead)
+  (gestures, ahead)
+}
+
+fn deal(first_joke: Size, number: Int, rng: Rng) -> (Night, Rng) {
+  var ahead = copy rng
+  night = start_night(first_joke, number, edit ahead)
+  (night, ahead)
 }
