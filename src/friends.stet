@@ -134,3 +134,11 @@ pub proof fn your_cards_are_secret(a: Night, b: Night, seen: Impression, moods: 
     choose_card(a.view(friend.seat)) == choose_card(b.view(friend.seat))
   }
 }
+
+// The friends use nothing of their memories but the reputations.
+pub proof fn only_reputations_matter(night: Night, a: Impression, b: Impression, moods: Moods) {
+  require not night.is_over(), a.gestures == b.gestures
+  require every gesture: Gesture { a.gossip.reputation(gesture) == b.gossip.reputation(gesture) }
+
+  claim first_accuser(night, a, moods) == first_accuser(night, b, moods)
+}

@@ -1,5 +1,5 @@
 // One sitting: it takes the player's commands, and writes what happens on a page.
-part turns
+part turns, secrecy
 
 import random { Rng }
 import ./cards { Seat, Slot }

@@ -63,15 +63,28 @@ test "an answer to the wrong question costs nothing" (seed: Int) {
   expect game.state() == at_your_line(seed).state()
 }
 
+// Who demands the mitten if the player types this.
+fn Game.accuser_of(self, line: Str) -> Seat? {
+  var game = copy self
+  _ = game.enter(line)
+  if game.night.outcomes.last() is some(:exposed(accuser, _)) { accuser } else { none }
+}
+
+// The player signs each of the sixteen lines once in four nights.
 test "the card that you put face down doesn't change who accuses you" (seed: Int) {
   manner = each("", " big")
-  accusers = ["1", "2", "3"].map(card => {
-    var game = at_your_line(seed)
-    _ = game.enter("{card}{manner}")
-    if game.night.outcomes[3] is :exposed(accuser, _) { accuser.name } else { "nobody" }
-  })
+  var game = start(seed), lines_tried = Set<Int>()
+  for _ in 0..4 * 17 {
+    if game.phase is :your_card {
+      accusers = ["1", "2", "3"].map(card => game.accuser_of("{card}{manner}"))
+      expect accusers[0] == accusers[1] and accusers[1] == accusers[2]
+      _ = lines_tried.add(game.night.stake())
+    }
 
-  expect accusers[0] == accusers[1] and accusers[1] == accusers[2]
+    _ = game.enter(if game.phase is :your_card { "1{manner}" } else { "yes" })
+  }
+
+  expect lines_tried.size == 16
 }
 
 test "the retelling is whole, with just the exposed wrong words" (seed: Int, demands: [Bool; 16]) {
