@@ -1,4 +1,4 @@
-import ./night { Outcome }
+import ./referee { Play, Referee, flattened }
 import ./words { Word }
 
 fn start(seed: Int) -> Game {
@@ -67,7 +67,11 @@ test "an answer to the wrong question costs nothing" (seed: Int) {
 fn Game.accuser_of(self, line: Str) -> Seat? {
   var game = copy self
   _ = game.enter(line)
-  if game.night.outcomes.last() is some(:exposed(accuser, _)) { accuser } else { none }
+  game.last_accuser()
+}
+
+fn Game.last_accuser(self) -> Seat? {
+  if @night.outcomes.last() is some(:exposed(accuser, _)) { accuser } else { none }
 }
 
 // The player signs each of the sixteen lines once in four nights.
@@ -234,4 +238,71 @@ test "the teapot is explained, even on the player's own line" {
   }
 
   expect printed.has("In mittens, it could just as well be bath, cannon or trombone.")
+}
+
+// What the referee expects to read from the start of a line, or from the end of the joke.
+fn Game.next_screen(self, referee: Referee) -> Text {
+  hand = @night.hand(:you)
+  screen = match @phase {
+    :your_card => referee.claim_screen(hand, [])
+    :your_demand(sign) => referee.claim_screen(hand, sign.gestures)
+    :another_night | :gone_home => referee.ending()
+  }
+
+  flattened([screen, referee.question(hand)])
+}
+
+fn Game.look_around(edit self, referee: Referee) {
+  question = referee.question(@night.hand(:you))
+  expect flattened(@enter("joke")) == flattened([referee.retelling(), question])
+  expect flattened(@enter("guide")) == flattened([referee.field_guide(), question])
+  expect flattened(@enter("of")) == "Three blank looks. (Type help for the commands.) {question}"
+}
+
+// Makes a random move. The referee only takes the game's word for which friend made a demand.
+fn Game.play_refereed_line(edit self, edit referee: Referee, edit whims: Rng) {
+  hand = @night.hand(referee.signer())
+  (sign, typed) = if @phase is :your_demand(theirs) {
+    (copy theirs, if whims.below(3) == 0 { "off" } else { "" })
+  } else {
+    (slot, manner) = (whims.below(3), if whims.below(2) == 0 { Gesture.big } else { :deadpan })
+    (Sign { slot, gestures: [manner] }, "{slot + 1}{if manner == :big { " big" } else { "" }}")
+  }
+
+  printed = flattened(@enter(typed))
+  accuser = if typed == "off" { Seat.you } else { @last_accuser() }
+  play = Play { hand, card: hand[sign.slot], gestures: sign.gestures, accuser }
+  outcome = referee.settle(play, printed)
+  expect printed == flattened([outcome, @next_screen(referee)])
+}
+
+// Plays five nights, checks every word that follows the introduction, and returns the winners.
+fn refereed_sitting(seed: Int) -> List<List<Seat>> {
+  var page = Page.new(), game = Game.new(seed, edit page), whims = random.stream(seed, 1)
+  var referee = Referee.new(game.habits, game.night.joke), winners = List<List<Seat>>()
+  (_, opening) = flattened(page.lines).cut_text("Type help at any time. ")
+  expect (opening else "") == "{referee.opening()} {game.next_screen(referee)}"
+
+  for night in 1..=5 {
+    for _ in 0..16 {
+      if whims.below(8) == 0 { game.look_around(referee) }
+      game.play_refereed_line(edit referee, edit whims)
+    }
+
+    game.look_around(referee)
+    winners.push(referee.winners())
+    referee.start_night(jokes.saga[(game.first_joke + night) % 4])
+    printed = flattened(game.enter("yes"))
+    expect printed == "{referee.opening()} {game.next_screen(referee)}"
+  }
+
+  winners
+}
+
+test "every screen says what really happened" (seed: Int) { _ = refereed_sitting(seed) }
+
+test "the heater goes to the right player, whoever wins, and is shared in a tie" {
+  var winners = List<List<Seat>>()
+  for seed in 0..30 { winners.append(refereed_sitting(seed)) }
+  expect Seat.all.all(seat => winners.has([seat])) and winners.any(seats => seats.size > 1)
 }
