@@ -12,3 +12,15 @@ test "two nights go by before the weather repeats" {
 test "a friend doesn't make the same remark on their next line" (friend: Friend, role: Role) {
   expect remark(friend, role, 1) != remark(friend, role, 5)
 }
+
+test "a remark is about the friend who makes it" {
+  (friend, role) = (each(Friend.all), each(Role.all))
+  expect remark(friend, role, each(0..3)).contains(friend.seat.title)
+}
+
+test "only a joke with no exposed wrong word is called word perfect" {
+  (wrong_words, is_punchline_wrong) = (each(0..=16), each(false, true))
+  verdict = review(wrong_words, is_punchline_wrong)
+  expect verdict.starts_with("Word perfect") == (wrong_words == 0 and not is_punchline_wrong)
+  expect verdict.starts_with("Nobody understands the ending") == is_punchline_wrong
+}
