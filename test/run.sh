@@ -11,3 +11,9 @@ grep -q '^=== Night 1000: ' out
 # A huge line that isn't even text is just a typo.
 { head -c 10000000 /dev/zero | tr '\0' '\377'; printf '\nquit\n'; } | "$PROGRAM" > out
 [ "$(grep -c 'Three blank looks' out)" = 1 ]
+
+# Input that can't be read, here a folder, exits with 2 and says why.
+status=0
+"$PROGRAM" < . > out 2> err || status=$?
+[ "$status" = 2 ]
+grep -q '^mittens-off: ' err
