@@ -1,3 +1,4 @@
+import random
 import ./cards { Hand }
 import ./words { Handshape }
 
@@ -45,4 +46,44 @@ test "signing big is bait, until it's known to be" {
 
   _ = seen.gossip.record(:big, false)
   expect not Friend.bea.demands(view, seen, 50)
+}
+
+// In how many of their moods a friend would make the demand.
+fn eagerness(friend: Friend, stake: Int, seen: Impression) -> Int {
+  view = View { ..needing_beak([:beak, :beak, :claw]), stake }
+  var moods = 0
+  for mood in -100..=100 {
+    if friend.demands(view, seen, mood) { moods += 1 }
+  }
+
+  moods
+}
+
+test "friends get more suspicious toward the punchline" {
+  friend = each(Friend.all)
+  expect eagerness(friend, 1, stranger(:hat)) < eagerness(friend, 16, stranger(:hat))
+}
+
+test "friends suspect a gesture that went with a bluff, and trust one that went with the truth" {
+  friend = each(Friend.all)
+  var caught = stranger(:hat), cleared = stranger(:hat), unrelated = stranger(:hat)
+  _ = caught.gossip.record(:hat, true)
+  _ = cleared.gossip.record(:hat, false)
+  _ = unrelated.gossip.record(:mint, true)
+  usual = eagerness(friend, 1, stranger(:hat))
+  expect eagerness(friend, 1, cleared) < usual < eagerness(friend, 1, caught)
+  expect eagerness(friend, 1, unrelated) == usual
+}
+
+test "each friend has moods of their own, both good and bad" {
+  var rng = random.new(1)
+  drawn = List.filled_by(100, _ => random_moods(edit rng))
+  at = each(0..3)
+  expect drawn.any(moods => moods[at] < -80) and drawn.any(moods => moods[at] > 80)
+  expect drawn.any(moods => moods[at] != moods[(at + 1) % 3])
+}
+
+test "a friend sits in their own seat" {
+  friend = each(Friend.all)
+  expect friend.seat.name == friend.name and friend_at(friend.seat) == friend
 }

@@ -208,6 +208,14 @@ fn Game.settle(edit self, sign: Sign, accuser: Seat?, edit page: Page) {
   claim is_settled(before.night, sign.slot, accuser, @night)
   claim @night.hand(before.night.signer())[sign.slot] == before.night.pile_card(drawn.0)
   claim @is_in_step() and @has_real_tells(drawn.1)
+  claim (@habits, @first_joke, @night_number)
+    == (before.habits, before.first_joke, before.night_number)
+  claim before.guide.inked.is_prefix_of(@guide.inked)
+  claim if accuser is not none {
+    is_remembered(before.gossip, sign.gestures, is_bluff(before.night, sign.slot), @gossip)
+  } else {
+    identical(@gossip, before.gossip) and identical(@guide, before.guide)
+  }
 
   secret = @secret(sign.slot)
   outcome = @night.play(sign.slot, accuser, edit @rng)

@@ -306,3 +306,20 @@ test "the heater goes to the right player, whoever wins, and is shared in a tie"
   for seed in 0..30 { winners.append(refereed_sitting(seed)) }
   expect Seat.all.all(seat => winners.has([seat])) and winners.any(seats => seats.size > 1)
 }
+
+test "a sitting can start with any joke" {
+  expect Set.of(List.filled_by(40, seed => start(seed).night.joke.title)).size == 4
+}
+
+test "each night has a fresh deal" {
+  var game = start(1), deals = Set<List<cards.Hand>>()
+  for _ in 0..9 {
+    expect deals.add(Seat.all.map(seat => game.night.hand(seat)))
+    for _ in 0..16 {
+      _ = game.enter(if game.phase is :your_card { "1" } else { "" })
+    }
+
+    expect deals.add(Seat.all.map(seat => game.night.hand(seat)))
+    _ = game.enter("yes")
+  }
+}

@@ -71,6 +71,8 @@ pub fn deal_habits(edit rng: Rng) -> List<Habit> {
 
 // The gestures that a friend can't help making with this sign.
 pub fn gestures(habits: [Habit], signer: Seat, secret: Secret, edit rng: Rng) -> List<Gesture> {
+  claim every gesture in result { gesture.owner == signer }
+
   var made = List<Gesture>()
   for habit in habits {
     if habit.gesture.owner != signer { continue }

@@ -39,6 +39,29 @@ test "a tell comes from the real hand" {
   expect times_made(:just_cold, nothing, :fist) == times_made(:just_cold, something, :beak)
 }
 
+test "a tell sometimes fails to show, and is sometimes a false alarm" {
+  nothing: Hand = [:flat, :fist, :claw]
+  something: Hand = [:beak, :fist, :claw]
+  expect times_made(:holding_nothing, nothing, :fist) < 900
+  expect times_made(:telling_truth, something, :beak) < 900
+  expect times_made(:making(:fist), something, :fist) < 900
+  expect times_made(:holding_nothing, something, :beak) > 20
+  expect times_made(:telling_truth, something, :fist) > 20
+  expect times_made(:making(:fist), something, :beak) > 20
+}
+
+test "each gesture has one meaning, and only Ines's eyebrows always have the same one" {
+  var rng = random.new(1), dealt = Set<Habit>()
+  for _ in 0..500 {
+    habits = deal_habits(edit rng)
+    expect habits.map(habit => habit.gesture) == Gesture.all.filter(each => each.owner != :you)
+    dealt.extend(habits)
+  }
+
+  // There are seven meanings, and Ines's other three gestures can't have her eyebrows' one.
+  expect dealt.count(habit => habit.gesture == :eyebrows) == 1 and dealt.size == 1 + 3 * 6 + 8 * 7
+}
+
 test "a friend makes only their own gestures" (seed: Int, signer: Seat, secret: Secret) {
   var rng = random.new(seed)
   habits = deal_habits(edit rng)

@@ -63,6 +63,8 @@ pub data View { hand: Hand, needed: Handshape, needed_later: List<Handshape>, st
 
 pub fn Night.view(self, seat: Seat) -> View {
   require not @is_over()
+  claim result.hand == @hand(seat) and result.needed == @line().word.handshape
+  claim result.stake == @outcomes.size + 1
 
   // The next line is the signer's, so their own next one is a full circle away.
   wait = (Int(seat) - Int(@signer()) + seat_count - 1) % seat_count + 1

@@ -46,3 +46,22 @@ test "a view has the handshapes that the player's own later lines need" {
   expect night.view(:ines).needed_later == [:flat, :claw, :flat]  // week, rash, bus
   expect night.view(:you).needed_later == [:claw, :beak, :beak, :beak]
 }
+
+test "on every line, a view's later needs are that player's own" {
+  (joke, opener) = (jokes.saga[each(0..4)], each(Seat.all))
+  var rng = random.new(1), night = Night.new(joke, opener, edit rng)
+  for now in 0..16 {
+    for seat in Seat.all {
+      var needs = List<Handshape>()
+      for index, line in joke.lines {
+        if index > now and (Int(opener) + index) % 4 == Int(seat) {
+          needs.push(line.word.handshape)
+        }
+      }
+
+      expect night.view(seat).needed_later == needs
+    }
+
+    _ = night.play(0, none, edit rng)
+  }
+}
