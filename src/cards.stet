@@ -74,6 +74,9 @@ pub fn Deck.play(edit self, seat: Seat, slot: Slot, edit rng: Rng) -> Handshape 
   // The new card is drawn blind: only the generator decides which of the pile's four it is.
   spec drawn = draw(old rng)
   claim @hand(seat)[slot] == (old self).pile_card(drawn.0) and identical(rng, drawn.1)
+  claim every at: PileSlot {
+    @pile_card(at) == if at == drawn.0 { result } else { (old self).pile_card(at) }
+  }
 
   position = Int(seat) * hand_size + slot
   played = @cards[position]

@@ -10,7 +10,7 @@ import ./guide { Guide }
 import ./habits { Gesture, Habit, Secret }
 import ./help
 import ./jokes
-import ./night { Night, Outcome }
+import ./night { Night, Outcome, is_swapped }
 import ./page { Page }
 import ./screens
 
@@ -86,8 +86,7 @@ pub fn Game.respond(edit self, command: Command, edit page: Page) {
   // Cards are drawn and dealt blind, and the next friend's tells come from their real hand.
   claim if before.slot_played_by(command) is some(slot) {
     (drawn, rng) = cards.draw(before.rng_after_demands(command))
-    @night.hand(before.night.signer())[slot] == before.night.pile_card(drawn)
-      and @has_real_tells(rng)
+    is_swapped(before.night, slot, drawn, @night) and @has_real_tells(rng)
   }
 
   claim @night_number == before.night_number + if is_next_night { 1 } else { 0 }
@@ -206,7 +205,7 @@ fn Game.settle(edit self, sign: Sign, accuser: Seat?, edit page: Page) {
   spec before = old self
   spec drawn = cards.draw(before.rng)
   claim is_settled(before.night, sign.slot, accuser, @night)
-  claim @night.hand(before.night.signer())[sign.slot] == before.night.pile_card(drawn.0)
+  claim is_swapped(before.night, sign.slot, drawn.0, @night)
   claim @is_in_step() and @has_real_tells(drawn.1)
   claim (@habits, @first_joke, @night_number)
     == (before.habits, before.first_joke, before.night_number)

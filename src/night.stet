@@ -40,8 +40,6 @@ pub fn Night.warmth_of(self, seat: Seat) -> Int { @warmth[Int(seat)] }
 
 pub fn Night.hand(self, seat: Seat) -> Hand { @deck.hand(seat) }
 
-pub spec fn Night.pile_card(self, slot: PileSlot) -> Handshape { @deck.pile_card(slot) }
-
 pub fn Night.signer_of(self, index: Size) -> Seat { @opener.after(index) }
 
 // Whose line is next.
@@ -126,7 +124,7 @@ pub fn Night.play(edit self, slot: Slot, accuser: Seat?, edit rng: Rng) -> Outco
 
   // Only the played card is replaced, by a blind draw from the pile.
   spec drawn = cards.draw(old rng)
-  claim @hand(signer)[slot] == (old self).pile_card(drawn.0) and identical(rng, drawn.1)
+  claim is_swapped(old self, slot, drawn.0, self) and identical(rng, drawn.1)
   claim every seat: Seat, kept: Slot {
     if seat != signer or kept != slot { @hand(seat)[kept] == (old self).hand(seat)[kept] }
   }
@@ -146,6 +144,14 @@ pub fn Night.play(edit self, slot: Slot, accuser: Seat?, edit rng: Rng) -> Outco
   @warmth[Int(winner)] += amount
   @outcomes.push(:exposed(by, real))
   :exposed(by, real)
+}
+
+// Whether the signer's card has changed places with this one in the pile, whose others are kept.
+pub spec fn is_swapped(before: Night, slot: Slot, drawn: PileSlot, after: Night) -> Bool {
+  played = before.hand(before.signer())[slot]
+  after.hand(before.signer())[slot] == before.deck.pile_card(drawn) and every at: PileSlot {
+    after.deck.pile_card(at) == if at == drawn { played } else { before.deck.pile_card(at) }
+  }
 }
 
 // The word that each line so far has in the retelling.
