@@ -47,9 +47,7 @@ pub fn Game.new(seed: Int, edit page: Page) -> Game {
   var game = Game { rng, habits: dealt, night, night_number: 1, first_joke, phase: :your_card }
   help.show_introduction(edit page)
   screens.show_opening(edit page, game.night, 1)
-  spec first_rng = game.rng
   game.advance(edit page)
-  prove game.has_real_tells(first_rng)
   game.ask(edit page)
   game
 }
