@@ -37,22 +37,51 @@ your field guide, and your friends keep notes on you too. `guide`, `joke`, `sign
 
 ## What's proved
 
-- Every exposed word has the place and movement of its claim, and the handshape of a card that its
-  signer held. No two words are signed alike, and the deck always has four of each handshape.
-- Given the same gestures, reputations and moods, your friends choose the same cards and make the
-  same demands, whatever you hold.
-- A caught bluffer or a wrong accuser loses exactly the stake to the other, nobody else's warmth
-  changes, and the stake rises with every line.
-- The words for the retelling are one for each line: the real one if it was exposed, and otherwise
-  the one that was claimed.
-- A command that isn't understood, or that only shows something, changes nothing in the game.
+These hold for every seed and every run of commands. Most are claims on `Game.respond`, which main
+calls for each line that you type. src/turns.stet defines their terms.
+
+- **Claims fit.** Every exposed word has the place and movement of its claim, and the handshape of
+  the card that its signer put down. No two words are signed alike.
+- **Your friends never see your cards.** Take two games that differ only in your hand, the pile and
+  the card that you play. The same friend demands the mitten in both, or nobody does. Their cards,
+  gestures, moods and memories also stay the same, until a mitten shows a different word or one of
+  them draws a different card from the pile. The proof is in src/secrecy.stet.
+- **The right player pays.** You get the first chance to demand, and then the first friend after the
+  signer who wants to. A caught bluffer or a wrong accuser loses exactly the line's number in warmth
+  to the other, and nobody else's warmth changes. Everyone starts each night with 30, and the
+  winners are exactly the warmest.
+- **No card appears or vanishes.** The deck always has four of each handshape. You play the card
+  that you named, and only if you hold it. A played card changes places with one that's drawn blind
+  from the pile, and no other card moves.
+- **Tells are drawn from the real hand:** the signer's own cards, the one in their mitten, and the
+  sitting's habits. The guide never holds a habit that isn't one of those.
+- **Memories last for the sitting.** The habits never change, and no inked entry is lost. When a
+  mitten comes off, the reputation of each gesture that came with it moves one step toward bluff or
+  truth, up to a limit. At no other time do the guide or the friends' memories change.
+- **The words for the retelling** are one for each line: the real one if it was exposed, and
+  otherwise the one that was claimed.
+- **Only a move changes the game.** A command that isn't understood, only shows something, answers
+  another question or names a card that you can't play changes nothing.
+
+The proofs start once a typed line has been read as a command, and stop before anything is printed.
+They cover calls that return, so they don't rule out a crash, and they take the random number
+library on trust.
 
 ## What's only tested
 
-- The turn loop passes those rules the right card and accuser, and nobody learns from a mitten that
-  stays on.
-- Tells follow the real hand, and the guide inks in only real habits. A bot that reads the guide
-  wins at least 30 more of 200 nights than one that only counts cards.
-- Reading commands, choosing the winner, and all that is printed, including the retelling.
+- **All that is printed.** A referee (src/referee.tests) keeps its own score and its own guide, and
+  checks each screen of random five-night sittings word for word: claims, card lists, who pays whom,
+  warmth, the retelling, the heater and the guide. The dictionary, the wrapping and whose remark is
+  whose have tests of their own. The wording of the introduction and of `help` isn't checked.
+- **Reading commands,** and that main prints just what one game says.
+- **What the tells mean and how often they show,** that each gesture has one meaning, and when a
+  habit is inked in. A bot that reads the guide wins at least 30 more of 200 nights than one that
+  only counts cards.
+- **How the friends judge:** counting cards, bait, reputations, growing suspicion, knowing what
+  their later lines need, and which card they spare for a bluff.
+- That deals, habits and the first joke vary, and that the jokes and the punchline go around.
 
-Indexes and arithmetic that the compiler can't prove safe are checked at run time.
+## What's checked at run time
+
+Indexes and arithmetic that the compiler can't prove safe, and the `require` lines, such as that
+nobody accuses themselves and that no line is played after the punchline.
