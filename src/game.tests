@@ -63,6 +63,18 @@ test "an answer to the wrong question costs nothing" (seed: Int) {
   expect game.state() == at_your_line(seed).state()
 }
 
+test "missing the 1 doesn't end the sitting" {
+  var game = at_your_line(3)
+  _ = game.enter("q")
+  expect game.state() == at_your_line(3).state()
+}
+
+test "half of a no doesn't demand the mitten" {
+  var game = start(3)
+  _ = game.enter("o")
+  expect game.state() == start(3).state()
+}
+
 // Who demands the mitten if the player types this.
 fn Game.accuser_of(self, line: Str) -> Seat? {
   var game = copy self
