@@ -72,3 +72,47 @@ test "a slip of one letter is an unknown command, unless it spells another comma
     if slip != "mittens off" { expect parse(slip) == :unknown }
   }
 }
+
+const keyboard: [Str; 4] = ["1234567890-", "qwertyuiop[", "asdfghjkl;'", "zxcvbnm,.?"]
+
+fn keys_around(key: Str) -> List<Text> {
+  row = keyboard.find_where(keys => keys.contains(key)) else panic("no such key")
+  column = keyboard[row].find_bytes(key) else panic("no such key")
+  var near = List<Text>()
+  for keys in keyboard[max(row - 1, 0)..min(row + 2, keyboard.size)] {
+    for at in max(column - 1, 0)..min(column + 2, keys.size) { near.push(keys[at..at + 1]) }
+  }
+
+  near
+}
+
+// A line of one key is only mistyped by hitting a key near it, as well or instead.
+fn typos_of(line: Str) -> List<Text> {
+  if line.size > 1 { return slips_of(line) }
+  keys_around(line).flat_map(key => [key, line + key, key + line])
+}
+
+// Every line that does something, leaving out the longer ways to play a card.
+fn known_lines() -> List<Text> {
+  answers: List<Text> = ["y", "yes", "n", "no", "pass", "off", "mitten off", "quit", "?"]
+  numbers: List<Text> = ["1", "2", "3"]
+  answers
+    + numbers
+    + Topic.all.map(topic => "{topic.name}")
+    + Handshape.all.map(handshape => "{handshape.name}")
+    + Word.all.map(word => "{word.name}")
+}
+
+test "a typo does what was meant or nothing, unless it's another card's number" {
+  var harmful = List<Text>()
+  for meant in known_lines() {
+    for typo in typos_of(meant) {
+      is_other_number = [meant, typo].all(line => line is "1" | "2" | "3")
+      if parse(typo) != :unknown and parse(typo) != parse(meant) and not is_other_number {
+        _ = harmful.push_unique("{typo} for {meant}")
+      }
+    }
+  }
+
+  expect harmful == []
+}
