@@ -26,8 +26,8 @@ pub fn parse(line: [u8]) -> Command {
     [] => :blank
     ["y" | "yes" | "again"] => :yes
     ["n" | "no" | "pass"] => :no
-    ["o" | "off"] | ["mitten" | "mittens", "off"] => :off
-    ["q" | "quit"] => :quit
+    ["off"] | ["mitten" | "mittens", "off"] => :off
+    ["quit"] => :quit
     ["?"] => :show(:help)
     [name] if Topic.from_name(name) is some(topic) => :show(topic)
     words => parse_play(words) else :unknown

@@ -2,14 +2,14 @@ test parse {
   ""                     => :blank
   " \t"                  => :blank
   "Mittens  OFF"         => :off
-  "o"                    => :off
+  "o"                    => :unknown
   "y"                    => :yes
   "yes"                  => :yes
   "again"                => :yes
   "n"                    => :no
   "no"                   => :no
   "pass"                 => :no
-  "q"                    => :quit
+  "q"                    => :unknown
   "help"                 => :show(:help)
   "1"                    => :play(:numbered(0), :deadpan)
   "play 3"               => :play(:numbered(2), :deadpan)
