@@ -75,6 +75,12 @@ test "half of a no doesn't demand the mitten" {
   expect game.state() == start(3).state()
 }
 
+test "asking to see a sign again doesn't demand the mitten" {
+  var game = start(3)
+  _ = game.enter("again")
+  expect game.state() == start(3).state()
+}
+
 // Who demands the mitten if the player types this.
 fn Game.accuser_of(self, line: Str) -> Seat? {
   var game = copy self
