@@ -19,19 +19,30 @@ pub type Command =
   | quit
   | unknown
 
+// Every line that is understood, apart from the names of topics and cards.
+pub const phrases: Map<Text, Command> = Map.of_pairs([
+  ("", :blank),
+  ("yes", :yes),
+  ("y", :yes),
+  ("again", :yes),
+  ("no", :no),
+  ("n", :no),
+  ("pass", :no),
+  ("off", :off),
+  ("mitten off", :off),
+  ("mittens off", :off),
+  ("quit", :quit),
+  ("?", :show(:help)),
+])
+
 pub fn parse(line: [u8]) -> Command {
   text = line.utf8() else return :unknown
   lower = text.lower_ascii()
-  match lower.words().list() {
-    [] => :blank
-    ["y" | "yes" | "again"] => :yes
-    ["n" | "no" | "pass"] => :no
-    ["off"] | ["mitten" | "mittens", "off"] => :off
-    ["quit"] => :quit
-    ["?"] => :show(:help)
-    [name] if Topic.from_name(name) is some(topic) => :show(topic)
-    words => parse_play(words) else :unknown
-  }
+  words = lower.words().list()
+  phrase = words.join(" ")
+  if phrases.get(phrase) is some(command) { return command }
+  if Topic.from_name(phrase) is some(topic) { return :show(topic) }
+  parse_play(words) else :unknown
 }
 
 fn parse_play(words: [Str]) -> Command? {

@@ -94,9 +94,8 @@ fn typos_of(line: Str) -> List<Text> {
 
 // Every line that does something, leaving out the longer ways to play a card.
 fn known_lines() -> List<Text> {
-  answers: List<Text> = ["y", "yes", "n", "no", "pass", "off", "mitten off", "quit", "?"]
   numbers: List<Text> = ["1", "2", "3"]
-  answers
+  phrases.keys().filter(phrase => not phrase.is_empty())
     + numbers
     + Topic.all.map(topic => "{topic.name}")
     + Handshape.all.map(handshape => "{handshape.name}")

@@ -81,6 +81,65 @@ test "asking to see a sign again doesn't demand the mitten" {
   expect game.state() == start(3).state()
 }
 
+// A game that is asking whether to meet again.
+fn after_the_joke(seed: Int) -> Game {
+  var game = start(seed)
+  for _ in 0..16 {
+    _ = game.enter(if game.phase is :your_card { "1" } else { "" })
+  }
+
+  game
+}
+
+// One row of the help's list of commands.
+data HelpRow { heading: Text, typed: Text, about: Text }
+
+fn help_rows() -> List<HelpRow> {
+  var game = start(1), rows = List<HelpRow>(), heading = ""
+  for line in game.enter("help") {
+    if line.starts_with("   ") {
+      rows[rows.size - 1].about.add(" {line.trim()}")
+    } else if line.starts_with("  ") {
+      rows.push(HelpRow { heading, typed: line[..14].trim(), about: line[14..] })
+    } else {
+      heading = line
+    }
+  }
+
+  rows
+}
+
+// The lines that the row offers, in its first column and in a last sentence such as "Also a or b."
+fn HelpRow.offers(self) -> List<Text> {
+  choices = if @about.cut_text("Also ").1 is some(others) {
+    "{@typed}, {others.trim_suffix(".")}"
+  } else {
+    @typed
+  }
+
+  choices.replace(" or ", ", ").replace("Enter", "").split_text(", ").map(choice => "{choice}")
+}
+
+test "a word only makes a move where the help says that it does" {
+  var unlisted = List<Text>()
+  for (heading, before) in [
+    ("On your line:", at_your_line(3)),
+    ("On a friend's line:", start(3)),
+    ("After the joke:", after_the_joke(3)),
+  ] {
+    rows = help_rows().filter(row => row.heading == heading or row.heading == "At any time:")
+    for phrase in commands.phrases.keys() {
+      var game = copy before
+      _ = game.enter(phrase)
+      if game.state() != before.state() and not rows.any(row => row.offers().has(phrase)) {
+        unlisted.push("{heading} {phrase}")
+      }
+    }
+  }
+
+  expect unlisted == []
+}
+
 // Who demands the mitten if the player types this.
 fn Game.accuser_of(self, line: Str) -> Seat? {
   var game = copy self
