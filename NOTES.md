@@ -17,6 +17,7 @@
 6. Everyone plays a card that they really hold, and no card appears or vanishes.
 7. A typo, or a look at the guide, never costs me a turn or changes the game. The one exception
    is the number of another card, which can't be told from a choice.
+8. Apart from the name of a card, no word makes a move unless `help` says that it does.
 
 ## Other rules that a player would notice
 - Everyone starts each night with 30 warmth. It can fall below zero, and nobody is knocked out.
@@ -31,5 +32,5 @@
 - What the gestures mean is dealt once for each sitting, except that Ines's eyebrows always mean that she's holding nothing.
 - A tell is inked in once it's borne out on your own demand, or twice on other people's. A meaningless habit is inked in once it's been exposed with both a bluff and a truth. Until then, a gesture has a tally in pencil.
 - Friends remember how each gesture has lately turned out, yours included, and they get more suspicious toward the punchline. The guide and their memories last for the sitting.
-- `yes`, `y` and `again` answer yes to either question, so on a friend's line they demand the mitten, as `mitten off` does. `no`, `n` and `pass` let it go, or go home at the end of a night.
+- `yes` and `y` answer yes to either question, so on a friend's line they demand the mitten, as `mitten off` does. `no`, `n` and `pass` let it go, or go home at the end of a night.
 - The end of the input is the same as `quit`. Input that can't be read, or a bad option, exits with 2.

@@ -19,12 +19,12 @@ pub type Command =
   | quit
   | unknown
 
-// Every line that is understood, apart from the names of topics and cards.
+// Every line that is understood, apart from the names of topics and cards. One that makes a move
+// has to be in the help, and more than a slip away from any other command.
 pub const phrases: Map<Text, Command> = Map.of_pairs([
   ("", :blank),
   ("yes", :yes),
   ("y", :yes),
-  ("again", :yes),
   ("no", :no),
   ("n", :no),
   ("pass", :no),

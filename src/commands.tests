@@ -5,7 +5,7 @@ test parse {
   "o"                    => :unknown
   "y"                    => :yes
   "yes"                  => :yes
-  "again"                => :yes
+  "again"                => :unknown
   "n"                    => :no
   "no"                   => :no
   "pass"                 => :no

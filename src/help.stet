@@ -27,8 +27,11 @@ pub fn show_help(edit page: Page) {
     "Play it big. That tempts your friends to accuse you, until they've seen what you mean by it. They keep a guide too.",
   )
   page.say("On a friend's line:")
-  page.item("  off         ", "Demand the mitten off.")
-  page.item("  Enter       ", "Let it go. Another friend may still demand it.")
+  page.item("  off         ", "Demand the mitten off. Also yes, y, mitten off or mittens off.")
+  page.item("  Enter       ", "Let it go. Another friend may still demand it. Also no, n or pass.")
+  page.say("After the joke:")
+  page.item("  yes         ", "Meet again tomorrow, with your guide. Also y.")
+  page.item("  no          ", "Walk home. Also n or pass.")
   page.say("At any time:")
   page.item("  guide       ", "Your field guide to your friends' habits.")
   page.item("  joke        ", "The joke so far.")
