@@ -109,6 +109,19 @@ fn help_rows() -> List<HelpRow> {
   rows
 }
 
+// A game that is asking each question, with that question's heading in the help.
+fn questions() -> List<(Text, Game)> {
+  [
+    ("On your line:", at_your_line(3)),
+    ("On a friend's line:", start(3)),
+    ("After the joke:", after_the_joke(3)),
+  ]
+}
+
+fn HelpRow.applies_under(self, heading: Str) -> Bool {
+  @heading == heading or @heading == "At any time:"
+}
+
 // The lines that the row offers, in its first column and in a last sentence such as "Also a or b."
 fn HelpRow.offers(self) -> List<Text> {
   choices = if @about.cut_text("Also ").1 is some(others) {
@@ -122,12 +135,8 @@ fn HelpRow.offers(self) -> List<Text> {
 
 test "a word only makes a move where the help says that it does" {
   var unlisted = List<Text>()
-  for (heading, before) in [
-    ("On your line:", at_your_line(3)),
-    ("On a friend's line:", start(3)),
-    ("After the joke:", after_the_joke(3)),
-  ] {
-    rows = help_rows().filter(row => row.heading == heading or row.heading == "At any time:")
+  for (heading, before) in questions() {
+    rows = help_rows().filter(row => row.applies_under(heading))
     for phrase in commands.phrases.keys() {
       var game = copy before
       _ = game.enter(phrase)
@@ -138,6 +147,36 @@ test "a word only makes a move where the help says that it does" {
   }
 
   expect unlisted == []
+}
+
+// What a row's description promises, by how it starts, as words that should then be printed.
+const promises: List<(Text, Text)> = [
+  ("Play that card", "with a straight face."),
+  ("Play it big", "from the shoulders."),
+  ("Demand the mitten off", "You demand the mitten off."),
+  ("Let it go", "The mitten stays on."),
+  ("Meet again tomorrow", "=== Night 2"),
+  ("Your field guide", "A FIELD GUIDE"),
+  ("The joke so far", "THE LANDLORD'S WILL"),
+  ("The dictionary", "In mittens beak flat fist claw"),
+  ("Walk home", "The goodbyes"),
+]
+
+test "every line that the help offers does what the help says" {
+  rows = help_rows()
+  expect promises.all(((about, _)) => rows.any(row => row.about.starts_with(about)))
+  for row in rows {
+    (_, promised) = promises.first_where(((about, _)) => row.about.starts_with(about))
+      else panic("a row's promise isn't checked")
+    asked = questions().filter(((heading, _)) => row.applies_under(heading))
+    expect not asked.is_empty()
+    for (_, before) in asked {
+      for line in row.offers() {
+        var game = copy before
+        expect flattened(game.enter(line)).contains(promised)
+      }
+    }
+  }
 }
 
 // Who demands the mitten if the player types this.
