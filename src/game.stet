@@ -81,7 +81,8 @@ pub fn Game.respond(edit self, command: Command, edit page: Page) {
     identical(self, before)
   }
 
-  // Cards are drawn and dealt blind, and the next friend's tells come from their real hand.
+  // Cards are drawn blind, and the next friend's tells are picked from their real hand. The next
+  // night is whatever `start_night` deals, whose fairness is only tested.
   claim if before.slot_played_by(command) is some(slot) {
     (drawn, rng) = cards.draw(before.rng_after_demands(command))
     is_swapped(before.night, slot, drawn, @night) and @has_real_tells(rng)

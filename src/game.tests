@@ -439,3 +439,21 @@ test "each night has a fresh deal" {
     _ = game.enter("yes")
   }
 }
+
+// A fair deal puts a handshape in a slot 1 time in 4, and in a hand 340 times in 560. Each margin
+// is over four standard deviations.
+test "the deal favors no seat, slot or handshape, and doesn't look at the joke" {
+  nights = List.filled_by(4000, seed => start(seed).night)
+  for seat in Seat.all {
+    for slot in 0..3 {
+      for shape in words.Handshape.all {
+        expect (nights.count(night => night.hand(seat)[slot] == shape) - 1000).abs() < 120
+      }
+    }
+
+    for line in 0..16 {
+      held = nights.count(night => night.hand(seat).has(night.joke.lines[line].word.handshape))
+      expect (held - 2429).abs() < 130
+    }
+  }
+}
