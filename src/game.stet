@@ -40,6 +40,10 @@ pub fn Game.new(seed: Int, edit page: Page) -> Game {
   claim result.is_in_step() and is_fresh(result.night)
   claim any rng: Rng { result.has_real_tells(rng) }
 
+  // Nobody starts out knowing anything, so your first hand can't reach the friends' memories.
+  claim result.guide.inked.is_empty()
+  claim every gesture: Gesture { result.gossip.reputation(gesture) == 0 }
+
   var rng = random.new(seed)
   first_joke = rng.below(jokes.saga.size)
   dealt = habits.deal_habits(edit rng)
