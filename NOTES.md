@@ -1,10 +1,14 @@
 # Notes
 
 ## Open questions
-- **Where does lost warmth go?** SPEC.md only says who loses it. Here it goes to whoever was right,
-  since otherwise a demand could never gain anything, and nobody would make one.
+- **Where does lost warmth go?** SPEC.md only says who loses it. Here it goes to whoever was right.
+  It could just vanish, and then a right demand would only cool a rival, and everyone would end the
+  night at 30 or below.
 - **Is the joke endless, or finished?** SPEC.md says both. Here each night's joke has a punchline and
   a retelling, and the saga goes on for as many nights as the player likes.
+- **May the guide know more than you saw?** A mitten shows one card, but a tell for holding nothing
+  is only inked in if the signer's whole hand lacked the word. So a bluffer who was saving the right
+  card stays in pencil, which hints at their hand. Any caught bluff could count instead.
 
 ## Rules that must always hold
 1. Every claim fits the place and movement that I can see. Only the handshape can be a lie.
@@ -32,5 +36,6 @@
 - What the gestures mean is dealt once for each sitting, except that Ines's eyebrows always mean that she's holding nothing.
 - A tell is inked in once it's borne out on your own demand, or twice on other people's. A meaningless habit is inked in once it's been exposed with both a bluff and a truth. Until then, a gesture has a tally in pencil.
 - Friends remember how each gesture has lately turned out, yours included, and they get more suspicious toward the punchline. The guide and their memories last for the sitting.
-- `yes` and `y` answer yes to either question, so on a friend's line they demand the mitten, as `mitten off` does. `no`, `n` and `pass` let it go, or go home at the end of a night.
+- `help` lists the other words for each answer. A card can also be played as `play 1` or `big 1`.
 - The end of the input is the same as `quit`. Input that can't be read, or a bad option, exits with 2.
+- If output can't be written, the game still reads on until it ends, and then exits with 101. A closed pipe ends it at once, with 141.

@@ -53,13 +53,15 @@ calls for each line that you type. src/turns.stet defines their terms.
 - **No card appears or vanishes.** The deck always has four of each handshape. You play the card
   that you named, and only if you hold it. A played card changes places with one that's drawn blind
   from the pile, and no other card moves.
-- **Tells are drawn from the real hand:** the signer's own cards, the one in their mitten, and the
-  sitting's habits. The guide never holds a habit that isn't one of those.
-- **Memories last for the sitting.** The habits never change, and no inked entry is lost. When a
-  mitten comes off, the reputation of each gesture that came with it moves one step toward bluff or
-  truth, up to a limit. At no other time do the guide or the friends' memories change.
-- **The words for the retelling** are one for each line: the real one if it was exposed, and
-  otherwise the one that was claimed.
+- **The code that picks a friend's tells is given their real hand,** the card in their mitten and
+  the sitting's habits. That the tells follow from those is only tested. The guide never holds a
+  habit that your friends don't have.
+- **Memories last for the sitting.** It starts with no reputations and nothing inked in. The habits
+  never change, and no inked entry is lost. When a mitten comes off, the reputation of each gesture
+  that came with it moves one step toward bluff or truth, up to a limit. At no other time do the
+  guide or the friends' memories change.
+- **The joke is finished.** Unless you quit, a night goes on to the punchline. The retelling has a
+  word for each line: the real one if it was exposed, and otherwise the one that was claimed.
 - **Only a move changes the game.** A command that isn't understood, only shows something, answers
   another question or names a card that you can't play changes nothing.
 
@@ -72,14 +74,18 @@ library on trust.
 - **All that is printed.** A referee (src/referee.tests) keeps its own score and its own guide, and
   checks each screen of random five-night sittings word for word: claims, card lists, who pays whom,
   warmth, the retelling, the heater and the guide. The dictionary, the wrapping and whose remark is
-  whose have tests of their own. The wording of the introduction and of `help` isn't checked.
-- **Reading commands,** and that main prints just what one game says.
+  whose have tests of their own. Each command in `help` does what it says there,
+  but the introduction and the advice in `help` aren't checked.
+- **Reading commands:** that a slip of one key does what was meant or nothing, unless it's another
+  card's number, and that no word but a card's name makes a move unless `help` offers it.
+- That main prints just what one game says.
 - **What the tells mean and how often they show,** that each gesture has one meaning, and when a
   habit is inked in. A bot that reads the guide wins at least 30 more of 200 nights than one that
   only counts cards.
 - **How the friends judge:** counting cards, bait, reputations, growing suspicion, knowing what
   their later lines need, and which card they spare for a bluff.
-- That deals, habits and the first joke vary, and that the jokes and the punchline go around.
+- That the deal is fair, that habits and the first joke vary, and that the jokes and the punchline
+  go around.
 
 ## What's checked at run time
 
