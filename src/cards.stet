@@ -28,6 +28,9 @@ pub fn Seat.doing(self, verb: Str) -> Text {
   if self == :you { "You {verb}" } else { "{@title} {verb}s" }
 }
 
+// A count for each seat, in the order of the seats.
+pub type Tally = [Size; seat_count]
+
 pub type Hand = [Handshape; hand_size]
 pub type Slot = Int where 0 <= it < hand_size  // A position in a hand.
 

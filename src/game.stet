@@ -2,7 +2,7 @@
 part turns, secrecy
 
 import random { Rng }
-import ./cards { Seat, Slot }
+import ./cards { Seat, Slot, Tally }
 import ./commands { Card, Command }
 import ./friends { Impression, Moods }
 import ./gossip { Gossip }
@@ -28,6 +28,7 @@ pub type Game {
   habits: List<Habit>,
   guide: Guide = Guide.new(),
   gossip: Gossip = Gossip.new(),
+  heater_nights: Tally = [0; cards.seat_count],
   night: Night,
   night_number: Int,
   first_joke: Size,
@@ -43,6 +44,7 @@ pub fn Game.new(seed: Int, edit page: Page) -> Game {
   // Nobody starts out knowing anything, so your first hand can't reach the friends' memories.
   claim result.guide.inked.is_empty()
   claim every gesture: Gesture { result.gossip.reputation(gesture) == 0 }
+  claim every nights in result.heater_nights { nights == 0 }
 
   var rng = random.new(seed)
   first_joke = rng.below(jokes.saga.size)
@@ -112,6 +114,13 @@ pub fn Game.respond(edit self, command: Command, edit page: Page) {
     )
   } else {
     identical(@gossip, before.gossip) and identical(@guide, before.guide)
+  }
+
+  // The heater is counted once, as the punchline is settled, for each player who shares it.
+  claim if before.slot_played_by(command) is not none {
+    @has_counted_heater(before.heater_nights)
+  } else {
+    @heater_nights == before.heater_nights
   }
 
   if @move_for(command) is some(move) {
@@ -209,7 +218,7 @@ fn Game.settle(edit self, sign: Sign, accuser: Seat?, edit page: Page) {
   spec drawn = cards.draw(before.rng)
   claim is_settled(before.night, sign.slot, accuser, @night)
   claim is_swapped(before.night, sign.slot, drawn.0, @night)
-  claim @is_in_step() and @has_real_tells(drawn.1)
+  claim @is_in_step() and @has_real_tells(drawn.1) and @has_counted_heater(before.heater_nights)
   claim (@habits, @first_joke, @night_number)
     == (before.habits, before.first_joke, before.night_number)
   claim before.guide.inked.is_prefix_of(@guide.inked)
@@ -223,7 +232,15 @@ fn Game.settle(edit self, sign: Sign, accuser: Seat?, edit page: Page) {
   outcome = @night.play(sign.slot, accuser, edit @rng)
   screens.show_outcome(edit page, @night, outcome)
   if accuser is some(seat) { @take_notes(sign.gestures, secret, seat, edit page) }
-  @advance(edit page)
+  if @night.is_over() { @end_night(edit page) } else { @advance(edit page) }
+}
+
+fn Game.end_night(edit self, edit page: Page) {
+  for seat in @night.warmest() { @heater_nights[Int(seat)] += 1 }
+  screens.show_ending(edit page, @night)
+  screens.show_heater_nights(edit page, @heater_nights)
+  @guide.show(edit page)
+  @phase = :another_night
 }
 
 // You and your friends all learn from a mitten that comes off.
@@ -250,17 +267,11 @@ fn Game.take_notes(edit self, gestures: [Gesture], secret: Secret, accuser: Seat
   }
 }
 
-// Goes on to the player's next decision.
+// Goes on to the next line.
 fn Game.advance(edit self, edit page: Page) {
+  require not @night.is_over()
   claim @is_in_step() and @has_real_tells(old @rng)
   claim identical(self, Game { ..old self, phase: @phase, rng: @rng })
-
-  if @night.is_over() {
-    screens.show_ending(edit page, @night)
-    @guide.show(edit page)
-    @phase = :another_night
-    return
-  }
 
   screens.show_line(edit page, @night, @night_number)
   if @night.signer() == :you {

@@ -357,12 +357,12 @@ test "the teapot is explained, even on the player's own line" {
 }
 
 // What the referee expects to read from the start of a line, or from the end of the joke.
-fn Game.next_screen(self, referee: Referee) -> Text {
+fn Game.next_screen(self, edit referee: Referee) -> Text {
   hand = @night.hand(:you)
   screen = match @phase {
     :your_card => referee.claim_screen(hand, [])
     :your_demand(sign) => referee.claim_screen(hand, sign.gestures)
-    :another_night | :gone_home => referee.ending()
+    :another_night | :gone_home => referee.end_night()
   }
 
   flattened([screen, referee.question(hand)])
@@ -389,7 +389,7 @@ fn Game.play_refereed_line(edit self, edit referee: Referee, edit whims: Rng) {
   accuser = if typed == "off" { Seat.you } else { @last_accuser() }
   play = Play { hand, card: hand[sign.slot], gestures: sign.gestures, accuser }
   outcome = referee.settle(play, printed)
-  expect printed == flattened([outcome, @next_screen(referee)])
+  expect printed == flattened([outcome, @next_screen(edit referee)])
 }
 
 // Plays five nights, checks every word that follows the introduction, and returns the winners.
@@ -397,7 +397,7 @@ fn refereed_sitting(seed: Int) -> List<List<Seat>> {
   var page = Page.new(), game = Game.new(seed, edit page), whims = random.stream(seed, 1)
   var referee = Referee.new(game.habits, game.night.joke), winners = List<List<Seat>>()
   (_, opening) = flattened(page.lines).cut_text("Type help at any time. ")
-  expect (opening else "") == "{referee.opening()} {game.next_screen(referee)}"
+  expect (opening else "") == "{referee.opening()} {game.next_screen(edit referee)}"
 
   for night in 1..=5 {
     for _ in 0..16 {
@@ -409,7 +409,7 @@ fn refereed_sitting(seed: Int) -> List<List<Seat>> {
     winners.push(referee.winners())
     referee.start_night(jokes.saga[(game.first_joke + night) % 4])
     printed = flattened(game.enter("yes"))
-    expect printed == "{referee.opening()} {game.next_screen(referee)}"
+    expect printed == "{referee.opening()} {game.next_screen(edit referee)}"
   }
 
   winners

@@ -17,6 +17,7 @@ data Sighting { gesture: Gesture, was_bluff: Bool, was_borne_out: Bool, was_your
 pub type Referee {
   habits: List<Habit>,
   sightings: List<Sighting> = [],
+  heater_winners: List<Seat> = [],
   joke: Joke,
   night: Int = 1,
   told: List<Word> = [],
@@ -26,7 +27,7 @@ pub type Referee {
 pub fn Referee.new(habits: [Habit], joke: Joke) -> Referee { Referee { habits, joke } }
 
 pub fn Referee.start_night(edit self, joke: Joke) {
-  self = Referee { habits: @habits, sightings: @sightings, joke, night: @night + 1 }
+  self = Referee { ..self, joke, night: @night + 1, told: [], warmth: [30; 4] }
 }
 
 // Printed lines as one paragraph.
@@ -263,7 +264,14 @@ pub fn Referee.winners(self) -> List<Seat> {
   Seat.all.filter(seat => @warmth.max() == @warmth[Int(seat)])
 }
 
-pub fn Referee.ending(self) -> Text {
+fn Referee.heater_nights(self) -> Text {
+  won = Seat.all.map(seat => @heater_winners.count(winner => winner == seat))
+  "Heater nights: Ines {won[0]}, Kofi {won[1]}, Bea {won[2]}, You {won[3]}."
+}
+
+// Closes the night, and returns how that should be told.
+pub fn Referee.end_night(edit self) -> Text {
+  @heater_winners.append(@winners())
   wrong = List.filled_by(16, index => @told[index] != @joke.lines[index].word)
   tie = "It's a tie. Squeezed onto the seat over the heater:"
   heater = match @winners().map(seat => names_in_sentence[Int(seat)]) {
@@ -278,6 +286,7 @@ pub fn Referee.ending(self) -> Text {
     @retelling(),
     banter.review(wrong.count(is_wrong => is_wrong), wrong[15]),
     "Warmth: {@scores()}. {heater}",
+    @heater_nights(),
     @field_guide(),
   ])
 }

@@ -1,6 +1,6 @@
 // What the player is shown as a night goes by.
 import ./banter { Role }
-import ./cards { Seat, Slot }
+import ./cards { Seat, Slot, Tally }
 import ./friends
 import ./guide { Guide }
 import ./habits { Gesture }
@@ -138,6 +138,14 @@ pub fn show_ending(edit page: Page, night: Night) {
     [winner] => "{winner.doing("get")} the seat over the heater."
     tied => "It's a tie. Squeezed onto the seat over the heater: {listed(tied.map(seat => seat.in_sentence()), "and")}."
   })
+}
+
+pub fn show_heater_nights(edit page: Page, nights: Tally) {
+  page.say("Heater nights: {tally_row(Seat.all, nights)}.")
+}
+
+fn tally_row(seats: [Seat], tally: Tally) -> Text {
+  seats.map(seat => "{seat.title} {tally[Int(seat)]}").join(", ")
 }
 
 // Joins two or more names, as in "Ines, Bea and you".

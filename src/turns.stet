@@ -18,6 +18,16 @@ spec fn is_fresh(night: Night) -> Bool {
   night.outcomes.is_empty() and every seat: Seat { night.warmth_of(seat) == 30 }
 }
 
+// Whether the warmest players have one more heater night than before, if the night is over, and
+// nobody else has.
+spec fn Game.has_counted_heater(self, before: Tally) -> Bool {
+  every seat: Seat {
+    has_won = @night.is_over()
+      and every other: Seat { @night.warmth_of(seat) >= @night.warmth_of(other) }
+    @heater_nights[Int(seat)] == before[Int(seat)] + if has_won { 1 } else { 0 }
+  }
+}
+
 // Whether this is a way to name your card in that slot.
 spec fn Game.is_name_of(self, card: Card, slot: Slot) -> Bool {
   held = @night.hand(:you)[slot]
