@@ -4,9 +4,10 @@ part turns, secrecy
 import random { Rng }
 import ./cards { Seat, Slot, Tally }
 import ./commands { Card, Command }
+import ./fieldwork { Fieldwork, Sighting }
 import ./friends { Impression, Moods }
 import ./gossip { Gossip }
-import ./guide { Guide }
+import ./guide
 import ./habits { Gesture, Habit, Secret }
 import ./help
 import ./jokes
@@ -25,8 +26,7 @@ type Move = play(Sign) | demand(Sign) | let_go(Sign) | next_night | go_home
 
 pub type Game {
   rng: Rng,
-  habits: List<Habit>,
-  guide: Guide = Guide.new(),
+  fieldwork: Fieldwork,
   gossip: Gossip = Gossip.new(),
   heater_nights: Tally = [0; cards.seat_count],
   night: Night,
@@ -34,23 +34,21 @@ pub type Game {
   first_joke: Size,
   phase: Phase,
 }
-  // The guide never inks in a habit that your friends don't have.
-  claim every habit in @guide.inked { @habits.has(habit) }
 
 pub fn Game.new(seed: Int, edit page: Page) -> Game {
   claim result.is_in_step() and is_fresh(result.night)
   claim any rng: Rng { result.has_real_tells(rng) }
 
   // Nobody starts out knowing anything, so your first hand can't reach the friends' memories.
-  claim result.guide.inked.is_empty()
+  claim result.fieldwork.guide.inked.is_empty()
   claim every gesture: Gesture { result.gossip.reputation(gesture) == 0 }
   claim every nights in result.heater_nights { nights == 0 }
 
   var rng = random.new(seed)
   first_joke = rng.below(jokes.saga.size)
-  dealt = habits.deal_habits(edit rng)
+  dealt = Fieldwork.new(edit rng)
   night = start_night(first_joke, 1, edit rng)
-  var game = Game { rng, habits: dealt, night, night_number: 1, first_joke, phase: :your_card }
+  var game = Game { rng, fieldwork: dealt, night, night_number: 1, first_joke, phase: :your_card }
   help.show_introduction(edit page)
   screens.show_opening(edit page, game.night, 1)
   game.advance(edit page)
@@ -102,8 +100,8 @@ pub fn Game.respond(edit self, command: Command, edit page: Page) {
 
   // The habits, the guide and the friends' memories last for the sitting, and only a mitten that
   // comes off teaches anyone anything.
-  claim @habits == before.habits and @first_joke == before.first_joke
-  claim before.guide.inked.is_prefix_of(@guide.inked)
+  claim @fieldwork.habits == before.fieldwork.habits and @first_joke == before.first_joke
+  claim before.fieldwork.guide.inked.is_prefix_of(@fieldwork.guide.inked)
   claim if before.slot_played_by(command) is some(slot)
       and before.accuser_after(command) is not none {
     is_remembered(
@@ -113,7 +111,7 @@ pub fn Game.respond(edit self, command: Command, edit page: Page) {
       @gossip,
     )
   } else {
-    identical(@gossip, before.gossip) and identical(@guide, before.guide)
+    identical(@gossip, before.gossip) and identical(@fieldwork.guide, before.fieldwork.guide)
   }
 
   // The heater is counted once, as the punchline is settled, for each player who shares it.
@@ -168,7 +166,7 @@ fn Game.explain(self, command: Command, edit page: Page) {
   match (@phase, command) {
     (_, :show(:help)) => help.show_help(edit page)
     (_, :show(:signs)) => help.show_signs(edit page)
-    (_, :show(:guide)) => @guide.show(edit page)
+    (_, :show(:guide)) => @fieldwork.guide.show(edit page)
     (_, :show(:joke)) => screens.show_joke(edit page, @night)
     (:your_card, :play(:making(word), _)) if not word.looks_like(@night.line().word) => {
       page.say("{word.gloss()} is {word.motion()}, and a mitten can't hide that.")
@@ -219,19 +217,19 @@ fn Game.settle(edit self, sign: Sign, accuser: Seat?, edit page: Page) {
   claim is_settled(before.night, sign.slot, accuser, @night)
   claim is_swapped(before.night, sign.slot, drawn.0, @night)
   claim @is_in_step() and @has_real_tells(drawn.1) and @has_counted_heater(before.heater_nights)
-  claim (@habits, @first_joke, @night_number)
-    == (before.habits, before.first_joke, before.night_number)
-  claim before.guide.inked.is_prefix_of(@guide.inked)
+  claim (@fieldwork.habits, @first_joke, @night_number)
+    == (before.fieldwork.habits, before.first_joke, before.night_number)
+  claim before.fieldwork.guide.inked.is_prefix_of(@fieldwork.guide.inked)
   claim if accuser is not none {
     is_remembered(before.gossip, sign.gestures, is_bluff(before.night, sign.slot), @gossip)
   } else {
-    identical(@gossip, before.gossip) and identical(@guide, before.guide)
+    identical(@gossip, before.gossip) and identical(@fieldwork.guide, before.fieldwork.guide)
   }
 
-  secret = @secret(sign.slot)
+  seen = @sighting(sign, accuser)
   outcome = @night.play(sign.slot, accuser, edit @rng)
   screens.show_outcome(edit page, @night, outcome)
-  if accuser is some(seat) { @take_notes(sign.gestures, secret, seat, edit page) }
+  if accuser is not none { @take_notes(seen, edit page) }
   if @night.is_over() { @end_night(edit page) } else { @advance(edit page) }
 }
 
@@ -239,29 +237,40 @@ fn Game.end_night(edit self, edit page: Page) {
   for seat in @night.warmest() { @heater_nights[Int(seat)] += 1 }
   screens.show_ending(edit page, @night)
   screens.show_heater_nights(edit page, @heater_nights)
-  @guide.show(edit page)
+  @fieldwork.guide.show(edit page)
   @phase = :another_night
 }
 
-// You and your friends all learn from a mitten that comes off.
-fn Game.take_notes(edit self, gestures: [Gesture], secret: Secret, accuser: Seat, edit page: Page) {
-  claim identical(self, Game { ..old self, guide: @guide, gossip: @gossip })
-  claim (old @guide.inked).is_prefix_of(@guide.inked)
-  claim is_remembered(old @gossip, gestures, secret.is_bluff(), @gossip)
+// What there is to learn from this sign, if the accuser has its mitten off.
+fn Game.sighting(self, sign: Sign, accuser: Seat?) -> Sighting {
+  Sighting {
+    signer: @night.signer(),
+    gestures: sign.gestures,
+    secret: @secret(sign.slot),
+    is_your_demand: accuser == Seat.you,
+  }
+}
 
-  for habit in @habits {
-    if gestures.has(habit.gesture) and @guide.record(habit, secret, accuser == :you) {
+// You and your friends all learn from a mitten that comes off.
+fn Game.take_notes(edit self, seen: Sighting, edit page: Page) {
+  claim identical(self, Game { ..old self, fieldwork: @fieldwork, gossip: @gossip })
+  claim @fieldwork.habits == old @fieldwork.habits
+  claim (old @fieldwork.guide.inked).is_prefix_of(@fieldwork.guide.inked)
+  claim is_remembered(old @gossip, seen.gestures, seen.secret.is_bluff(), @gossip)
+
+  if seen.signer != :you {
+    for habit in @fieldwork.observe(seen) {
       page.item("  + ", "New in your field guide: {guide.entry(habit)}")
     }
   }
 
-  for done, gesture in gestures {
-    invariant is_remembered(old @gossip, gestures[..done], secret.is_bluff(), @gossip)
+  for done, gesture in seen.gestures {
+    invariant is_remembered(old @gossip, seen.gestures[..done], seen.secret.is_bluff(), @gossip)
 
-    if @gossip.record(gesture, secret.is_bluff()) and gesture.owner == :you {
+    if @gossip.record(gesture, seen.secret.is_bluff()) and gesture.owner == :you {
       page.item(
         "  ! ",
-        "Bea shows you a page of her own guide: {guide.entry_on_you(gesture, secret)}",
+        "Bea shows you a page of her own guide: {guide.entry_on_you(gesture, seen.secret)}",
       )
     }
   }
@@ -280,7 +289,7 @@ fn Game.advance(edit self, edit page: Page) {
   } else {
     sign = @friends_sign()
     screens.show_friends_claim(edit page, @night)
-    screens.show_gestures(edit page, @night.signer(), sign.gestures, @guide)
+    screens.show_gestures(edit page, @night.signer(), sign.gestures, @fieldwork.guide)
     @phase = :your_demand(sign)
   }
 }
@@ -288,7 +297,7 @@ fn Game.advance(edit self, edit page: Page) {
 fn Game.friends_sign(edit self) -> Sign {
   signer = @night.signer()
   slot = friends.choose_card(@night.view(signer))
-  Sign { slot, gestures: habits.gestures(@habits, signer, @secret(slot), edit @rng) }
+  Sign { slot, gestures: habits.gestures(@fieldwork.habits, signer, @secret(slot), edit @rng) }
 }
 
 // What the signer really has, if they play this card.

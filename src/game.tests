@@ -1,3 +1,4 @@
+import ./guide { Guide }
 import ./referee { Play, Referee, flattened }
 import ./words { Word }
 
@@ -256,18 +257,20 @@ test "the guide fills up with just the friends' real habits" (seed: Int) {
   var game = start(seed)
   for _ in 0..40 * 17 {
     _ = game.enter(if game.phase is :your_card { "1" } else { "yes" })
-    expect game.guide.inked.all(habit => game.habits.has(habit))
+    expect game.fieldwork.guide.inked.all(habit => game.fieldwork.habits.has(habit))
   }
 
-  expect game.guide.inked.size == 12
+  expect game.fieldwork.guide.inked.size == 12
 }
 
 test "nobody learns anything from a mitten that stays on" (seed: Int) {
   var game = start(seed)
   for _ in 0..16 {
-    before = (game.guide, game.gossip)
+    before = (game.fieldwork.guide, game.gossip)
     _ = game.enter(if game.phase is :your_card { "1" } else { "" })
-    if game.night.outcomes.last() == Outcome.let_go { expect (game.guide, game.gossip) == before }
+    if game.night.outcomes.last() == Outcome.let_go {
+      expect (game.fieldwork.guide, game.gossip) == before
+    }
   }
 }
 
@@ -278,10 +281,11 @@ test "the guide and the friends' memories last from one night to the next" (seed
       _ = game.enter(if game.phase is :your_card { "1" } else { "off" })
     }
 
-    before = (game.habits, game.guide, game.gossip)
-    expect game.guide != Guide.new() and game.gossip != Gossip.new()
+    before = (game.fieldwork.habits, game.fieldwork.guide, game.gossip)
+    expect game.fieldwork.guide != Guide.new() and game.gossip != Gossip.new()
     _ = game.enter("yes")
-    expect game.night.outcomes.is_empty() and (game.habits, game.guide, game.gossip) == before
+    expect game.night.outcomes.is_empty()
+      and (game.fieldwork.habits, game.fieldwork.guide, game.gossip) == before
   }
 }
 
@@ -395,7 +399,7 @@ fn Game.play_refereed_line(edit self, edit referee: Referee, edit whims: Rng) {
 // Plays five nights, checks every word that follows the introduction, and returns the winners.
 fn refereed_sitting(seed: Int) -> List<List<Seat>> {
   var page = Page.new(), game = Game.new(seed, edit page), whims = random.stream(seed, 1)
-  var referee = Referee.new(game.habits, game.night.joke), winners = List<List<Seat>>()
+  var referee = Referee.new(game.fieldwork.habits, game.night.joke), winners = List<List<Seat>>()
   (_, opening) = flattened(page.lines).cut_text("Type help at any time. ")
   expect (opening else "") == "{referee.opening()} {game.next_screen(edit referee)}"
 

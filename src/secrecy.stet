@@ -60,7 +60,8 @@ spec fn are_same_to_friends(a: Game, b: Game) -> Bool {
   are_same_nights(a.night, b.night)
     and a.phase == b.phase
     and identical(a.rng, b.rng)
-    and (a.habits, a.night_number, a.first_joke) == (b.habits, b.night_number, b.first_joke)
+    and (a.fieldwork.habits, a.night_number, a.first_joke)
+      == (b.fieldwork.habits, b.night_number, b.first_joke)
     and every gesture: Gesture { a.gossip.reputation(gesture) == b.gossip.reputation(gesture) }
 }
 

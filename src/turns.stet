@@ -74,7 +74,7 @@ spec fn Game.has_real_tells(self, rng: Rng) -> Bool {
     :your_demand(sign) => {
       hand = @night.hand(@night.signer())
       secret = Secret { hand, card: hand[sign.slot], needed: @night.line().word.handshape }
-      (gestures, rng_after) = draw_gestures(@habits, @night.signer(), secret, rng)
+      (gestures, rng_after) = draw_gestures(@fieldwork.habits, @night.signer(), secret, rng)
       sign.gestures == gestures and identical(@rng, rng_after)
     }
     :your_card | :another_night => identical(@rng, rng)
