@@ -15,6 +15,8 @@ pub table Seat | title: Str {
   you          | "You"
 }
 
+pub const friend_seats: [Seat; 3] = [:ines, :kofi, :bea]
+
 // The seat that is this many places further around the circle.
 pub fn Seat.after(self, places: Size) -> Seat { Seat.all[(Int(self) + places) % seat_count] }
 

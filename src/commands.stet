@@ -7,7 +7,7 @@ import ./words { Handshape, Word }
 pub type Card = numbered(Slot) | shaped(Handshape) | making(Word)
 
 // The things that can be looked at between moves.
-pub type Topic = help | signs | joke | guide
+pub type Topic = help | signs | joke | guide | winter
 
 pub type Command =
   | blank

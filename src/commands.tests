@@ -20,6 +20,7 @@ test parse {
   "big"                  => :unknown
   "play"                 => :unknown
   "signs"                => :show(:signs)
+  "winter"               => :show(:winter)
   "?"                    => :show(:help)
   "quit"                 => :quit
   "0"                    => :unknown
@@ -63,6 +64,7 @@ test "a slip of one letter is an unknown command, unless it spells another comma
     "guide",
     "joke",
     "signs",
+    "winter",
     "fist",
     "goose",
     "1 big",

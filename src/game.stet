@@ -167,6 +167,7 @@ fn Game.explain(self, command: Command, edit page: Page) {
     (_, :show(:help)) => help.show_help(edit page)
     (_, :show(:signs)) => help.show_signs(edit page)
     (_, :show(:guide)) => @fieldwork.guide.show(edit page)
+    (_, :show(:winter)) => screens.show_winter(edit page, @heater_nights, @fieldwork)
     (_, :show(:joke)) => screens.show_joke(edit page, @night)
     (:your_card, :play(:making(word), _)) if not word.looks_like(@night.line().word) => {
       page.say("{word.gloss()} is {word.motion()}, and a mitten can't hide that.")

@@ -158,6 +158,7 @@ const promises: List<(Text, Text)> = [
   ("Let it go", "The mitten stays on."),
   ("Meet again tomorrow", "=== Night 2"),
   ("Your field guide", "A FIELD GUIDE"),
+  ("Heater nights", "Times read: Ines 0, Kofi 0, Bea 0. LIFE LIST"),
   ("The joke so far", "THE LANDLORD'S WILL"),
   ("The dictionary", "In mittens beak flat fist claw"),
   ("Walk home", "The goodbyes"),
@@ -376,6 +377,7 @@ fn Game.look_around(edit self, referee: Referee) {
   question = referee.question(@night.hand(:you))
   expect flattened(@enter("joke")) == flattened([referee.retelling(), question])
   expect flattened(@enter("guide")) == flattened([referee.field_guide(), question])
+  expect flattened(@enter("winter")) == flattened([referee.winter(), question])
   expect flattened(@enter("of")) == "Three blank looks. (Type help for the commands.) {question}"
 }
 
@@ -460,4 +462,18 @@ test "the deal favors no seat, slot or handshape, and doesn't look at the joke" 
       expect (held - 2429).abs() < 130
     }
   }
+}
+
+test "winter is shown between blank lines, and then the question is asked again" {
+  var game = start(11)
+  for line in ["", "", "", "1", "off"] { _ = game.enter(line) }
+  expect game.enter("winter") == [
+    "",
+    "Heater nights: Ines 0, Kofi 0, Bea 0, You 0.",
+    "Times read: Ines 0, Kofi 0, Bea 0.",
+    "LIFE LIST (1 of 75)",
+    "  + Ines, winter plumage. Raises her eyebrows early when holding nothing.",
+    "",
+    "You hold fist, claw, beak. Mitten off? (off, or Enter to let it go)",
+  ]
 }

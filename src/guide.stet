@@ -9,7 +9,14 @@ const glimpses_to_ink = 2
 // What has been seen of one gesture. A glimpse is a sighting that bore out its real meaning.
 data Notes { bluffs: Int = 0, truths: Int = 0, glimpses: Int = 0 }
 
-pub type Guide { pub readonly inked: List<Habit> = [], notes: Map<Gesture, Notes> = Map() }
+// `life_list` has every entry that was ever inked in, oldest first.
+pub type Guide {
+  pub readonly inked: List<Habit> = [],
+  pub readonly life_list: List<Habit> = [],
+  notes: Map<Gesture, Notes> = Map(),
+}
+  claim every habit in @inked { @life_list.has(habit) }
+  claim every habit in @life_list { @life_list.count_of(habit) == 1 }
 
 pub fn Guide.new() -> Guide { Guide {} }
 
@@ -21,6 +28,9 @@ pub fn Guide.record(edit self, habit: Habit, secret: Secret, is_your_demand: Boo
   claim if result {
     habit.meaning.is_true_of(secret) and not (old @inked).has(habit)
   }
+
+  spec is_first_time = result and not (old @life_list).has(habit)
+  claim @life_list == if is_first_time { old @life_list + [habit] } else { old @life_list }
 
   edit notes = @notes.get_or_insert(habit.gesture, Notes {})
   if secret.is_bluff() { notes.bluffs += 1 } else { notes.truths += 1 }
@@ -35,6 +45,7 @@ pub fn Guide.record(edit self, habit: Habit, secret: Secret, is_your_demand: Boo
 
   if not is_certain or @inked.has(habit) { return false }
   @inked.push(habit)
+  _ = @life_list.push_unique(habit)
   true
 }
 
@@ -91,4 +102,11 @@ pub fn Guide.show(self, edit page: Page) {
   }
 
   page.gap()
+}
+
+pub fn Guide.show_life_list(self, edit page: Page) {
+  page.say("LIFE LIST ({@life_list.size} of {habits.possible_habits})")
+  for habit in @life_list {
+    page.item(if @inked.has(habit) { "  + " } else { "  - " }, entry(habit))
+  }
 }

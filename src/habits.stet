@@ -26,6 +26,9 @@ pub type Meaning = holding_nothing | telling_truth | making(Handshape) | just_co
 
 pub const habit_count = 12
 
+// A gesture can have any of seven meanings, except that Ines's eyebrows keep one to themselves.
+pub const possible_habits = 75
+
 pub data Habit { gesture: Gesture, meaning: Meaning }
 
 // What a signer really has: their whole hand, and the card from it that's in the mitten.
@@ -54,7 +57,7 @@ table chance(meaning: Meaning, is_true: Bool) -> Int {
 // Gives each friend one habit of each kind.
 pub fn deal_habits(edit rng: Rng) -> List<Habit> {
   var habits = List<Habit>()
-  for seat in [Seat.ines, :kofi, :bea] {
+  for seat in cards.friend_seats {
     favorite = Handshape.all[rng.below(Handshape.all.size)]
     var meanings: [Meaning; 4] = [:holding_nothing, :telling_truth, :making(favorite), :just_cold]
 

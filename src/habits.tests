@@ -60,6 +60,7 @@ test "each gesture has one meaning, and only Ines's eyebrows always have the sam
 
   // There are seven meanings, and Ines's other three gestures can't have her eyebrows' one.
   expect dealt.count(habit => habit.gesture == :eyebrows) == 1 and dealt.size == 1 + 3 * 6 + 8 * 7
+  expect dealt.size == possible_habits
 }
 
 test "a friend makes only their own gestures" (seed: Int, signer: Seat, secret: Secret) {

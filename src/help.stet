@@ -34,6 +34,10 @@ pub fn show_help(edit page: Page) {
   page.item("  no          ", "Walk home. Also n or pass.")
   page.say("At any time:")
   page.item("  guide       ", "Your field guide to your friends' habits.")
+  page.item(
+    "  winter      ",
+    "Heater nights, how often you've read each friend, and your life list of every entry ever inked in (+ if it's in ink now, - if not).",
+  )
   page.item("  joke        ", "The joke so far.")
   page.item("  signs       ", "The dictionary.")
   page.item("  quit        ", "Walk home.")

@@ -18,6 +18,8 @@ pub type Referee {
   habits: List<Habit>,
   sightings: List<Sighting> = [],
   heater_winners: List<Seat> = [],
+  friends_read: List<Seat> = [],
+  ever_inked: List<Text> = [],
   joke: Joke,
   night: Int = 1,
   told: List<Word> = [],
@@ -152,6 +154,10 @@ pub fn Referee.settle(edit self, play: Play, printed: Str) -> Text {
   fitting = remarks_by(signer, if was_bluff { :was_caught } else { :was_honest })
     + remarks_by(accuser, if was_bluff { :caught_one } else { :accused_wrongly })
   screen.add("{fitting.first_where(remark => printed.contains(remark)) else "(a fitting remark)"} ")
+  if accuser == :you and was_bluff and play.gestures.any(gesture => @is_inked(gesture)) {
+    @friends_read.push(signer)
+  }
+
   for gesture in play.gestures { screen.add(@observe(gesture, play, line.word.handshape)) }
   screen
 }
@@ -179,7 +185,11 @@ fn Referee.observe(edit self, gesture: Gesture, play: Play, needed: Handshape) -
     was_your_demand: play.accuser == Seat.you,
   })
 
-  if @is_inked(gesture) and not was_inked { return "+ New in your field guide: {@entry(gesture)} " }
+  if @is_inked(gesture) and not was_inked {
+    if not @ever_inked.has(@entry(gesture)) { @ever_inked.push(@entry(gesture)) }
+    return "+ New in your field guide: {@entry(gesture)} "
+  }
+
   if gesture.owner != :you or was_known or not @is_notorious(gesture) { return "" }
 
   habit = if gesture == :big { "Signs big" } else { "Keeps a straight face" }
@@ -267,6 +277,17 @@ pub fn Referee.winners(self) -> List<Seat> {
 fn Referee.heater_nights(self) -> Text {
   won = Seat.all.map(seat => @heater_winners.count(winner => winner == seat))
   "Heater nights: Ines {won[0]}, Kofi {won[1]}, Bea {won[2]}, You {won[3]}."
+}
+
+pub fn Referee.winter(self) -> Text {
+  reads = Seat.all.map(seat => @friends_read.count(friend => friend == seat))
+  in_ink = Gesture.all.filter(each => @is_inked(each)).map(each => @entry(each))
+  flattened([
+    @heater_nights(),
+    "Times read: Ines {reads[0]}, Kofi {reads[1]}, Bea {reads[2]}.",
+    "LIFE LIST ({@ever_inked.size} of 75)",
+    @ever_inked.map(entry => "{if in_ink.has(entry) { "+" } else { "-" }} {entry}").join(" "),
+  ])
 }
 
 // Closes the night, and returns how that should be told.

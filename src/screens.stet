@@ -1,6 +1,7 @@
 // What the player is shown as a night goes by.
 import ./banter { Role }
 import ./cards { Seat, Slot, Tally }
+import ./fieldwork { Fieldwork }
 import ./friends
 import ./guide { Guide }
 import ./habits { Gesture }
@@ -142,6 +143,14 @@ pub fn show_ending(edit page: Page, night: Night) {
 
 pub fn show_heater_nights(edit page: Page, nights: Tally) {
   page.say("Heater nights: {tally_row(Seat.all, nights)}.")
+}
+
+pub fn show_winter(edit page: Page, heater_nights: Tally, work: Fieldwork) {
+  page.gap()
+  show_heater_nights(edit page, heater_nights)
+  page.say("Times read: {tally_row(cards.friend_seats, work.reads)}.")
+  work.guide.show_life_list(edit page)
+  page.gap()
 }
 
 fn tally_row(seats: [Seat], tally: Tally) -> Text {
