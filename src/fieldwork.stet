@@ -5,6 +5,8 @@ import ./cards { Seat, Tally }
 import ./guide { Guide }
 import ./habits { Gesture, Habit, Secret }
 
+const reads_to_moult = 3
+
 pub type Fieldwork {
   pub readonly habits: List<Habit>,
   pub readonly guide: Guide = Guide.new(),
@@ -48,4 +50,16 @@ pub spec fn Fieldwork.is_read(self, friend: Seat, seen: Sighting) -> Bool {
     and seen.is_your_demand
     and seen.secret.card != seen.secret.needed
     and any habit in @guide.inked { seen.gestures.has(habit.gesture) }
+}
+
+// Gives new habits to each friend who has been read often enough, and returns those friends.
+pub fn Fieldwork.moult(edit self, edit rng: Rng) -> List<Seat> {
+  noticed = cards.friend_seats.filter(friend => @reads[Int(friend)] >= reads_to_moult)
+  for friend in noticed {
+    @reads[Int(friend)] = 0
+    @guide.forget(friend)
+    habits.redeal(edit @habits, friend, edit rng)
+  }
+
+  noticed
 }

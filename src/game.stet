@@ -239,6 +239,10 @@ fn Game.end_night(edit self, edit page: Page) {
   screens.show_ending(edit page, @night)
   screens.show_heater_nights(edit page, @heater_nights)
   @fieldwork.guide.show(edit page)
+  for friend in @fieldwork.moult(edit @rng) {
+    page.say("{friend.title} has noticed you watching, and will have new habits tomorrow.")
+  }
+
   @phase = :another_night
 }
 

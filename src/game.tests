@@ -1,3 +1,4 @@
+import crc
 import ./guide { Guide }
 import ./referee { Play, Referee, flattened }
 import ./words { Word }
@@ -254,14 +255,47 @@ test "Ines's eyebrows are about the card that is then exposed" {
   expect raised > 100 and bluffs * 100 > raised * 80
 }
 
-test "the guide fills up with just the friends' real habits" (seed: Int) {
-  var game = start(seed)
-  for _ in 0..40 * 17 {
-    _ = game.enter(if game.phase is :your_card { "1" } else { "yes" })
-    expect game.fieldwork.guide.inked.all(habit => game.fieldwork.habits.has(habit))
+// Plays a night and starts the next. `answer` is typed on each friend's line.
+fn Game.play_night(edit self, answer: Str) -> List<Text> {
+  var printed = List<Text>()
+  for _ in 0..16 {
+    printed.append(@enter(if @phase is :your_card { "1" } else { answer }))
   }
 
-  expect game.fieldwork.guide.inked.size == 12
+  printed + @enter("yes")
+}
+
+test "the guide fills up with just the friends' real habits, if nobody is read" (seed: Int) {
+  var game = start(seed)
+  dealt = game.fieldwork.habits
+  for _ in 0..80 { _ = game.play_night("") }
+  expect game.fieldwork.habits == dealt and Set.of(game.fieldwork.guide.inked) == Set.of(dealt)
+}
+
+test "through many moults, the ink stays true and the life list only grows" (seed: Int) {
+  var game = start(seed)
+  for _ in 0..40 * 17 {
+    before = game.fieldwork.guide.life_list
+    _ = game.enter(if game.phase is :your_card { "1" } else { "yes" })
+    expect game.fieldwork.guide.inked.all(habit => game.fieldwork.habits.has(habit))
+    expect game.fieldwork.guide.life_list.first_items(before.size) == before
+  }
+
+  expect game.fieldwork.guide.life_list.size > 12
+}
+
+test "the life list can be finished" {
+  var game = start(1)
+  for _ in 0..600 { _ = game.play_night("off") }
+  expect game.enter("winter").has("LIFE LIST (75 of 75)")
+}
+
+// The checksum is of what the program printed before it had moults or heater nights.
+test "until the first moult, a seed plays as it always has" {
+  var page = Page.new(), game = Game.new(7, edit page), printed = page.lines
+  for _ in 0..8 { printed.append(game.play_night("")) }
+  printed.retain(line => not line.starts_with("Heater nights: "))
+  expect crc.crc32(0, printed.join("\n")) == 0xc52887ed
 }
 
 test "nobody learns anything from a mitten that stays on" (seed: Int) {
@@ -367,7 +401,7 @@ fn Game.next_screen(self, edit referee: Referee) -> Text {
   screen = match @phase {
     :your_card => referee.claim_screen(hand, [])
     :your_demand(sign) => referee.claim_screen(hand, sign.gestures)
-    :another_night | :gone_home => referee.end_night()
+    :another_night | :gone_home => referee.end_night(@fieldwork.habits)
   }
 
   flattened([screen, referee.question(hand)])

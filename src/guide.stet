@@ -1,4 +1,5 @@
 // The player's field guide. It only learns from mittens that have come off.
+import ./cards { Seat }
 import ./habits { Gesture, Habit, Meaning, Secret }
 import ./page { Page }
 
@@ -47,6 +48,12 @@ pub fn Guide.record(edit self, habit: Habit, secret: Secret, is_your_demand: Boo
   @inked.push(habit)
   _ = @life_list.push_unique(habit)
   true
+}
+
+// Takes out the entries, in ink and in pencil, that this friend's moult has put in doubt.
+pub fn Guide.forget(edit self, friend: Seat) {
+  @inked.retain(habit => not habit.gesture.moults_with(friend))
+  @notes.retain((gesture, _) => not gesture.moults_with(friend))
 }
 
 // What the guide says that a gesture means, if it's been inked in.

@@ -1,5 +1,5 @@
 // The friends' tells. Each friend always has the same four gestures, but what they mean is dealt
-// afresh for each sitting, so there's always something to learn.
+// afresh for each sitting and at each moult, so there's always something to learn.
 import random { Rng }
 import ./cards { Hand, Seat }
 import ./words { Handshape }
@@ -54,23 +54,51 @@ table chance(meaning: Meaning, is_true: Bool) -> Int {
   _              | true  => 80
 }
 
-// Gives each friend one habit of each kind.
+// Gives each friend one habit of each kind, in the order of the gestures.
 pub fn deal_habits(edit rng: Rng) -> List<Habit> {
   var habits = List<Habit>()
-  for seat in cards.friend_seats {
-    favorite = Handshape.all[rng.below(Handshape.all.size)]
-    var meanings: [Meaning; 4] = [:holding_nothing, :telling_truth, :making(favorite), :just_cold]
-
-    // Ines's eyebrows come first, and are famous, so they always mean the same.
-    first_shuffled = if seat == :ines { 1 } else { 0 }
-    rng.shuffle(edit meanings[first_shuffled..])
-    for index, gesture in Gesture.all.filter(each => each.owner == seat) {
-      habits.push(Habit { gesture, meaning: meanings[index] })
-    }
-  }
-
+  for seat in cards.friend_seats { habits.extend(deal_to(seat, edit rng)) }
   habits
 }
+
+fn deal_to(friend: Seat, edit rng: Rng) -> [Habit; 4] {
+  favorite = Handshape.all[rng.below(Handshape.all.size)]
+  var meanings: [Meaning; 4] = [:holding_nothing, :telling_truth, :making(favorite), :just_cold]
+
+  // Ines's eyebrows come first, and are famous, so they always mean the same.
+  first_shuffled = if friend == :ines { 1 } else { 0 }
+  rng.shuffle(edit meanings[first_shuffled..])
+  first = first_habit(friend)
+  [
+    Habit { gesture: Gesture.all[first], meaning: meanings[0] },
+    Habit { gesture: Gesture.all[first + 1], meaning: meanings[1] },
+    Habit { gesture: Gesture.all[first + 2], meaning: meanings[2] },
+    Habit { gesture: Gesture.all[first + 3], meaning: meanings[3] },
+  ]
+}
+
+fn first_habit(friend: Seat) -> Size { 4 * Int(friend) }
+
+// Deals a friend's habits afresh, until at least two of them are of another kind than they were.
+pub fn redeal(edit habits: List<Habit>, friend: Seat, edit rng: Rng) {
+  first = first_habit(friend)
+  loop {
+    fresh = deal_to(friend, edit rng)
+    changes = [0, 1, 2, 3].count(at => not fresh[at].meaning.is_like(habits[first + at].meaning))
+    if changes >= 2 {
+      for at, habit in fresh { habits[first + at] = habit }
+      return
+    }
+  }
+}
+
+// Whether the meanings are of the same kind, as any two telltale handshapes are.
+pub fn Meaning.is_like(self, other: Meaning) -> Bool {
+  self == other or (self is :making(_) and other is :making(_))
+}
+
+// Whether this friend's moult takes the gesture's meaning and its entry with it.
+pub fn Gesture.moults_with(self, friend: Seat) -> Bool { @owner == friend and self != :eyebrows }
 
 // The gestures that a friend can't help making with this sign.
 pub fn gestures(habits: [Habit], signer: Seat, secret: Secret, edit rng: Rng) -> List<Gesture> {

@@ -290,8 +290,37 @@ pub fn Referee.winter(self) -> Text {
   ])
 }
 
-// Closes the night, and returns how that should be told.
-pub fn Referee.end_night(edit self) -> Text {
+// Moults each friend who is due, and returns the news. The new habits are random, so it takes them
+// from `dealt`, and checks that they're allowed.
+fn Referee.moult(edit self, dealt: [Habit]) -> Text {
+  var news = ""
+  for friend in [Seat.ines, :kofi, :bea] {
+    (before, after) = (habits_of(friend, @habits), habits_of(friend, dealt))
+    if @friends_read.count(each => each == friend) < 3 {
+      expect after == before
+      continue
+    }
+
+    plumages = after.map(habit => described(habit.meaning).0)
+    expect after.map(habit => habit.gesture) == before.map(habit => habit.gesture)
+    expect Set.of(plumages).size == 4
+    expect [0, 1, 2, 3].count(at => plumages[at] != described(before[at].meaning).0) >= 2
+    @friends_read.retain(each => each != friend)
+    @sightings.retain(seen => seen.gesture.owner != friend or seen.gesture == :eyebrows)
+    news.add("{names[Int(friend)]} has noticed you watching, and will have new habits tomorrow. ")
+  }
+
+  @habits = copy dealt
+  expect @meaning(:eyebrows) == :holding_nothing
+  news
+}
+
+fn habits_of(friend: Seat, all: [Habit]) -> List<Habit> {
+  all.filter(habit => habit.gesture.owner == friend)
+}
+
+// Closes the night, and returns how that should be told. `dealt` is the habits for tomorrow.
+pub fn Referee.end_night(edit self, dealt: [Habit]) -> Text {
   @heater_winners.append(@winners())
   wrong = List.filled_by(16, index => @told[index] != @joke.lines[index].word)
   tie = "It's a tie. Squeezed onto the seat over the heater:"
@@ -302,7 +331,7 @@ pub fn Referee.end_night(edit self) -> Text {
     else => "{does(@winners()[0], "get")} the seat over the heater."
   }
 
-  flattened([
+  ending = flattened([
     "The bus! There is just time to tell it once through, exactly as it came out.",
     @retelling(),
     banter.review(wrong.count(is_wrong => is_wrong), wrong[15]),
@@ -310,4 +339,6 @@ pub fn Referee.end_night(edit self) -> Text {
     @heater_nights(),
     @field_guide(),
   ])
+
+  "{ending} {@moult(dealt)}"
 }
