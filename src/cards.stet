@@ -1,4 +1,5 @@
 // The four players, and the handshape cards that they hold.
+import bytes { Bytes }
 import random { Rng }
 import ./words { Handshape }
 
@@ -40,6 +41,8 @@ pub type Slot = Int where 0 <= it < hand_size  // A position in a hand.
 pub type Deck { cards: [Handshape; deck_size] }
   // No card appears or vanishes.
   claim every handshape: Handshape { @cards.count(card => card == handshape) == copies }
+
+pub Deck is Bytes
 
 pub fn Deck.shuffled(edit rng: Rng) -> Deck {
   var cards: [Handshape; deck_size] = [

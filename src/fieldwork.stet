@@ -1,5 +1,6 @@
 // The friends' habits, and what the player has found out about them. It's only told about mittens
 // that have come off.
+import bytes { Bytes }
 import random { Rng }
 import ./cards { Seat, Tally }
 import ./guide { Guide }
@@ -13,7 +14,10 @@ pub type Fieldwork {
   pub readonly reads: Tally = [0; cards.seat_count],
 }
   // Whatever the guide has in ink is a habit that your friends have now.
+  // allow(slow-guard): there are only 12 habits
   claim every habit in @guide.inked { @habits.has(habit) }
+
+pub Fieldwork is Bytes
 
 pub fn Fieldwork.new(edit rng: Rng) -> Fieldwork {
   Fieldwork { habits: habits.deal_habits(edit rng) }

@@ -1,6 +1,7 @@
 // One sitting: it takes the player's commands, and writes what happens on a page.
 part turns, secrecy
 
+import bytes { Bytes }
 import random { Rng }
 import ./cards { Seat, Slot, Tally }
 import ./commands { Card, Command }
@@ -24,16 +25,20 @@ type Phase = your_card | your_demand(Sign) | another_night | gone_home
 // A command that changes the game.
 type Move = play(Sign) | demand(Sign) | let_go(Sign) | next_night | go_home
 
+type NightNumber = Int where it >= 1
+
 pub type Game {
   rng: Rng,
   fieldwork: Fieldwork,
   gossip: Gossip = Gossip.new(),
   heater_nights: Tally = [0; cards.seat_count],
   night: Night,
-  night_number: Int,
+  night_number: NightNumber,
   first_joke: Size,
   phase: Phase,
 }
+
+pub Game is Bytes { is_saved = true }
 
 pub fn Game.new(seed: Int, edit page: Page) -> Game {
   claim result.is_in_step() and is_fresh(result.night)
@@ -56,10 +61,30 @@ pub fn Game.new(seed: Int, edit page: Page) -> Game {
   game
 }
 
+// Picks up a sitting that was saved, by showing the question that it's waiting on.
+pub fn Game.show_return(self, edit page: Page) {
+  screens.show_return(edit page, @night, @night_number)
+  @show_line(edit page)
+  @ask(edit page)
+}
+
 // The jokes come in turn, and so does the punchline, which is the player's on the first night.
 fn start_night(first_joke: Size, number: Int, edit rng: Rng) -> Night {
   joke = jokes.saga[(first_joke + number - 1) % jokes.saga.size]
   Night.new(joke, Seat.you.after(number), edit rng)
+}
+
+// Whether the question fits the line, a friend's face-down card is the one that they'd choose, and
+// the night hasn't ended before every line of the joke was told.
+pub fn Game.is_in_step(self) -> Bool {
+  match @phase {
+    :your_card => not @night.is_over() and @night.signer() == :you
+    :your_demand(sign) => not @night.is_over()
+      and @night.signer() != :you
+      and sign.slot == friends.choose_card(@night.view(@night.signer()))
+    :another_night => @night.outcomes.size == @night.joke.lines.size
+    :gone_home => true
+  }
 }
 
 pub fn Game.is_over(self) -> Bool { @phase is :gone_home }
@@ -287,15 +312,24 @@ fn Game.advance(edit self, edit page: Page) {
   claim @is_in_step() and @has_real_tells(old @rng)
   claim identical(self, Game { ..old self, phase: @phase, rng: @rng })
 
-  screens.show_line(edit page, @night, @night_number)
-  if @night.signer() == :you {
-    screens.show_your_cards(edit page, @night)
-    @phase = :your_card
-  } else {
-    sign = @friends_sign()
-    screens.show_friends_claim(edit page, @night)
-    screens.show_gestures(edit page, @night.signer(), sign.gestures, @fieldwork.guide)
-    @phase = :your_demand(sign)
+  @phase = if @night.signer() == :you { :your_card } else { :your_demand(@friends_sign()) }
+  screens.show_interlude(edit page, @night, @night_number)
+  @show_line(edit page)
+}
+
+// Shows any line that is waiting, from its heading up to its question.
+fn Game.show_line(self, edit page: Page) {
+  match @phase {
+    :your_card => {
+      screens.show_line(edit page, @night)
+      screens.show_your_cards(edit page, @night)
+    }
+    :your_demand(sign) => {
+      screens.show_line(edit page, @night)
+      screens.show_friends_claim(edit page, @night)
+      screens.show_gestures(edit page, @night.signer(), sign.gestures, @fieldwork.guide)
+    }
+    :another_night | :gone_home => {}
   }
 }
 

@@ -1,5 +1,6 @@
 // What the friends remember about everyone's gestures, yours included. Like the field guide, it
 // only learns from mittens that have come off.
+import bytes { Bytes }
 import ./habits { Gesture }
 
 // How far a gesture has lately gone with bluffs (above zero) or with truths. The range is small so
@@ -8,6 +9,8 @@ const strongest = 2
 pub type Reputation = Int where -strongest <= it <= strongest
 
 pub type Gossip { reputations: Map<Gesture, Reputation> = Map() }
+
+pub Gossip is Bytes
 
 pub fn Gossip.new() -> Gossip { Gossip {} }
 

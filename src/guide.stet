@@ -1,4 +1,5 @@
 // The player's field guide. It only learns from mittens that have come off.
+import bytes { Bytes }
 import ./cards { Seat }
 import ./habits { Gesture, Habit, Meaning, Secret }
 import ./page { Page }
@@ -16,8 +17,11 @@ pub type Guide {
   pub readonly life_list: List<Habit> = [],
   notes: Map<Gesture, Notes> = Map(),
 }
+  // allow(slow-guard): there are only 75 entries
   claim every habit in @inked { @life_list.has(habit) }
   claim every habit in @life_list { @life_list.count_of(habit) == 1 }
+
+pub Guide is Bytes
 
 pub fn Guide.new() -> Guide { Guide {} }
 

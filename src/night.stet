@@ -1,4 +1,5 @@
 // The rules of one night's joke: whose line it is, what a demand costs, and what gets retold.
+import bytes { Bytes }
 import random { Rng }
 import ./cards { Deck, Hand, PileSlot, Seat, Slot, seat_count }
 import ./jokes { Joke, Line }
@@ -26,6 +27,8 @@ pub type Night {
   claim every index, outcome in @outcomes {
     if outcome is :exposed(_, real) { real.looks_like(@joke.lines[index].word) }
   }
+
+pub Night is Bytes
 
 pub fn Night.new(joke: Joke, opener: Seat, edit rng: Rng) -> Night {
   claim result.joke == joke and result.outcomes.is_empty() and result.signer() == opener

@@ -14,16 +14,25 @@ pub fn show_opening(edit page: Page, night: Night, number: Int) {
   page.say("=== Night {number}: {night.joke.title} ===")
 }
 
-// Shows the next line, with the word that it needs.
-pub fn show_line(edit page: Page, night: Night, night_number: Int) {
+pub fn show_return(edit page: Page, night: Night, number: Int) {
+  page.say("Back at the stop. Night {number}: {night.joke.title}.")
+  page.gap()
+}
+
+// Shows whatever comes between the last line and the next.
+pub fn show_interlude(edit page: Page, night: Night, night_number: Int) {
   if banter.interlude(night_number, night.outcomes.size) is some(interlude) {
     page.gap()
     page.say(interlude)
   }
 
+  page.gap()
+}
+
+// Shows the next line, with the word that it needs.
+pub fn show_line(edit page: Page, night: Night) {
   number = night.stake()
   name = if number == night.joke.lines.size { "THE PUNCHLINE" } else { "Line {number}" }
-  page.gap()
   page.say("--- {name}, for {number} warmth --- {warmth_row(night)}")
   page.item("    ", night.line().text_with(night.line().word))
 }

@@ -1,19 +1,6 @@
 // What a turn should do, in the terms that the claims on `Game.respond` use. None of it runs.
 part of game
 
-// The question fits the line, a friend's face-down card is the one that they'd choose, and the
-// night doesn't end until every line of the joke has been told.
-spec fn Game.is_in_step(self) -> Bool {
-  match @phase {
-    :your_card => not @night.is_over() and @night.signer() == :you
-    :your_demand(sign) => not @night.is_over()
-      and @night.signer() != :you
-      and sign.slot == friends.choose_card(@night.view(@night.signer()))
-    :another_night => @night.outcomes.size == @night.joke.lines.size
-    :gone_home => true
-  }
-}
-
 spec fn is_fresh(night: Night) -> Bool {
   night.outcomes.is_empty() and every seat: Seat { night.warmth_of(seat) == 30 }
 }
