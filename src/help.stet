@@ -48,6 +48,8 @@ pub fn show_help(edit page: Page) {
     Watch what they do as they sign (~). Each has three tells, which are usually right, and one habit that means nothing. Catch a tell in the act with your own demand, or see it twice on someone else's, and it's inked into your guide.
 
     You read a friend when your own demand catches their bluff while they make a gesture that's already in ink. A friend with three reads moults when the night ends: their habits are dealt afresh, and their entries leave your guide. Only Ines can't help her eyebrows.
+
+    Start with --save FILE, and every move is kept in that file. Start the same way again, and you come back to where you stopped. Without it, nothing is saved.
     """)
   page.gap()
 }

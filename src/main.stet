@@ -1,35 +1,68 @@
-// mittens-off [--seed N]
+// mittens-off [--seed N] [--save FILE]
 //
 // Reads the player's lines from standard input, and prints the game's.
 import cli
+import error
 import io
 import ./commands
 import ./game { Game }
+import ./held_file { HeldFile }
 import ./page { Page }
+import ./saves
 
 // A bluffing game in sign, at a freezing bus stop. Type help while you play.
 data Options {
-  seed: Int?,  // replay the same deals and habits
+  seed: Int?,       // replay the same deals and habits
+  save: cli.File?,  // keep the sitting in this file, and pick it up if it's there
 }
 
-Options is cli.Cli { seed as "--seed N" }
+Options is cli.Cli { seed as "--seed N", save as "--save FILE" }
 
-fn print(page: Page) {
+// Saves the game and only then prints the page, so that nothing that was seen can be taken back.
+// Going home isn't saved, which keeps the player's place.
+fn show(page: Page, game: Game, edit save: HeldFile?) {
+  if not game.is_over() and edit save is some(file) {
+    file.write(saves.encode(game)) catch e { fail io.error(file.path, e.reason) }
+  }
+
   for line in page.lines { Console.print(line) }
+
+  // Or else a pipe's buffer would let the save get several moves ahead of what was printed.
+  if save is not none { _ = Stdout.flush() }
+}
+
+fn open_save(path: Path) -> HeldFile {
+  HeldFile.open(path, saves.max_bytes) catch io.Error { reason: :busy, .. } {
+    fail error.other("{path}: another run is using it")
+  }
+}
+
+fn open_game(seed: Int?, save: HeldFile?, edit page: Page) -> Game {
+  if save is some(file) and file.contents() is some(saved) {
+    game = saves.decode(saved) catch why { fail error.other("{file.path}: {why.message}") }
+    game.show_return(edit page)
+    return game
+  }
+
+  Game.new(seed else Random.below(Int.max_value()), edit page)
+}
+
+fn play(seed: Int?, path: Path?) {
+  var save = if path is some(named) { open_save(named) } else { none }
+  var opening = Page.new(), input = io.stdin()
+  var game = open_game(seed, save, edit opening)
+  show(opening, game, edit save)
+
+  while not game.is_over() {
+    line = input.read_line()
+    var page = Page.new()
+    game.respond(if line is some(typed) { commands.parse(typed) } else { :quit }, edit page)
+    show(page, game, edit save)
+  }
 }
 
 fn main() -> u8 {
   options = cli.read<Options>("mittens-off") catch e { return cli.report(e) }
-  var opening = Page.new(), input = io.stdin()
-  var game = Game.new(options.seed else Random.below(Int.max_value()), edit opening)
-  print(opening)
-
-  while not game.is_over() {
-    line = input.read_line() catch e { return io.report(2, "mittens-off: {e}") }
-    var page = Page.new()
-    game.respond(if line is some(typed) { commands.parse(typed) } else { :quit }, edit page)
-    print(page)
-  }
-
+  play(options.seed, options.save?.path()) catch e { return io.report(2, "mittens-off: {e}") }
   0
 }

@@ -1,5 +1,7 @@
 // These tests run the real main on a simulated machine.
-import server/scenarios { becomes_true, run_command, start_command }
+import server/scenarios {
+  CommandResult, becomes_true, read_file, run_command, start_command, write_file,
+}
 
 fn with_game(scene: fn()) { scenarios.run(main, autostart: false, scene) }
 
@@ -90,5 +92,180 @@ test "the game in README.md is played as it's shown" with scenarios {
         + New in your field guide: Ines, winter plumage. Raises her eyebrows early
           when holding nothing.
       """)
+  })
+}
+
+const goodbye = "The goodbyes take another forty minutes."
+
+fn printing(lines: Str) -> CommandResult { CommandResult { stdout: "{lines}\n" } }
+
+const line_6 = """
+  --- Line 6, for 6 warmth --- Ines 22, Kofi 30, Bea 33, You 35
+      Upstairs, the din shakes the teeth out of a GRANDMOTHER.
+  Kofi claims GRANDMOTHER: a fist, tapped twice on the chin.
+  In mittens, it could just as well be sandwich, lawyer or walrus.
+    ~ Kofi signs with a lot of elbow.
+    ~ Kofi glances up the road for the bus.
+  You hold fist, claw, beak. Mitten off? (off, or Enter to let it go)
+  """
+
+const line_8 = """
+  --- Line 8, for 8 warmth --- Ines 22, Kofi 30, Bea 33, You 35
+      The landlord shouts through the keyhole. She has a quiet SANDWICH.
+  Your line. SANDWICH is a beak, tapped twice on the chin.
+  In mittens, it could just as well be lawyer, grandmother or walrus.
+    1  fist  a bluff: really GRANDMOTHER
+    2  claw  a bluff: really WALRUS
+    3  beak  the truth
+  Your later lines need: beak, beak.
+  Which card goes in the mitten? (1, 2 or 3, and add big to ham it up)
+  """
+
+test "quit and the end of the input keep your place, and then the seed is ignored" with scenarios {
+  with_game(() => {
+    first = run_command("--seed 11 --save stop.sav", input: "\n\n\n1\noff\nquit\n")
+    expect first == run_command("--seed 11", input: "\n\n\n1\noff\nquit\n")
+    expect first.stdout.ends_with("{line_6}\n{goodbye}\n")
+    expect run_command("--save stop.sav", input: "winter\n\n\n") == printing("""
+      Back at the stop. Night 1: The Quiet Tenant.
+
+      {line_6}
+
+      Heater nights: Ines 0, Kofi 0, Bea 0, You 0.
+      Times read: Ines 0, Kofi 0, Bea 0.
+      LIFE LIST (1 of 75)
+        + Ines, winter plumage. Raises her eyebrows early when holding nothing.
+
+      You hold fist, claw, beak. Mitten off? (off, or Enter to let it go)
+      The mitten stays on.
+
+      --- Line 7, for 7 warmth --- Ines 22, Kofi 30, Bea 33, You 35
+          Next door, it takes the lid off a FUNERAL.
+      Bea claims FUNERAL: a claw, circled on the forehead.
+      In mittens, it could just as well be picnic, wedding or riot.
+        ~ Bea smiles like a saint.
+      You hold fist, claw, beak. Mitten off? (off, or Enter to let it go)
+      The mitten stays on.
+
+      {line_8}
+      {goodbye}
+      """)
+    expect run_command("--seed 99 --save stop.sav", input: "1\nquit\n") == printing("""
+      Back at the stop. Night 1: The Quiet Tenant.
+
+      {line_8}
+      You make a fist in your mitten, and claim SANDWICH with a straight face.
+      The mitten stays on.
+
+      Headlights! It's the gritter. You are all lightly salted.
+
+      --- Line 9, for 9 warmth --- Ines 22, Kofi 30, Bea 33, You 35
+          He tries shouting more slowly, and comes out in a RASH.
+      Ines claims RASH: a claw, circled on the chin.
+      In mittens, it could just as well be kiss, receipt or sausage.
+        ~ Ines holds your eye a beat too long.
+        ~ Ines rocks back on one heel.
+      You hold claw, claw, beak. Mitten off? (off, or Enter to let it go)
+      {goodbye}
+      """)
+  })
+}
+
+const guide_after_moult = """
+  A FIELD GUIDE TO THE BUS STOP (6 of 12 habits)
+    + Ines, winter plumage. Raises her eyebrows early when holding nothing.
+    + Ines, display posture. Straightens her scarf when telling the truth.
+    ? Ines holds your eye a beat too long. In pencil: 0 bluffs and 2 truths.
+    + Ines, distinguishing marks. Rocks back on one heel when there's a beak in
+      the mitten.
+    + Kofi, at roost. Puffs out his cheeks for no reason but the cold.
+    + Kofi, winter plumage. Glances up the road for the bus when holding
+      nothing.
+    + Kofi, distinguishing marks. Pulls his hat down when there's a claw in the
+      mitten.
+  """
+
+const winter_after_moult = """
+  Heater nights: Ines 0, Kofi 0, Bea 0, You 1.
+  Times read: Ines 1, Kofi 0, Bea 0.
+  LIFE LIST (7 of 75)
+    + Ines, winter plumage. Raises her eyebrows early when holding nothing.
+    + Kofi, winter plumage. Glances up the road for the bus when holding
+      nothing.
+    - Bea, winter plumage. Peers over her glasses when holding nothing.
+    + Ines, display posture. Straightens her scarf when telling the truth.
+    + Kofi, distinguishing marks. Pulls his hat down when there's a claw in the
+      mitten.
+    + Ines, distinguishing marks. Rocks back on one heel when there's a beak in
+      the mitten.
+    + Kofi, at roost. Puffs out his cheeks for no reason but the cold.
+  """
+
+test "Bea moults after the guide is shown, and only once if you come back" with scenarios {
+  with_game(() => {
+    night = "off\noff\noff\n1\n".repeat(4)
+    first = run_command("--seed 54 --save bea.sav", input: "{night}guide\nwinter\nno\n")
+    expect first.exit_code == 0 and first.stdout.ends_with("""
+      Warmth: Ines 38, Kofi 30, Bea -22, You 74.
+      You get the seat over the heater.
+      Heater nights: Ines 0, Kofi 0, Bea 0, You 1.
+
+      A FIELD GUIDE TO THE BUS STOP (7 of 12 habits)
+        + Ines, winter plumage. Raises her eyebrows early when holding nothing.
+        + Ines, display posture. Straightens her scarf when telling the truth.
+        ? Ines holds your eye a beat too long. In pencil: 0 bluffs and 2 truths.
+        + Ines, distinguishing marks. Rocks back on one heel when there's a beak in
+          the mitten.
+        + Kofi, at roost. Puffs out his cheeks for no reason but the cold.
+        + Kofi, winter plumage. Glances up the road for the bus when holding
+          nothing.
+        + Kofi, distinguishing marks. Pulls his hat down when there's a claw in the
+          mitten.
+        + Bea, winter plumage. Peers over her glasses when holding nothing.
+        ? Bea edges out of the lamplight. In pencil: 4 bluffs and 0 truths.
+
+      Bea has noticed you watching, and will have new habits tomorrow.
+      Same stop tomorrow? (yes or no)
+
+      {guide_after_moult}
+
+      Same stop tomorrow? (yes or no)
+
+      {winter_after_moult}
+
+      Same stop tomorrow? (yes or no)
+      {goodbye}
+
+      """)
+    expect run_command("--save bea.sav", input: "winter\nguide\nno\n") == printing("""
+      Back at the stop. Night 1: The Interpreter.
+
+      Same stop tomorrow? (yes or no)
+
+      {winter_after_moult}
+
+      Same stop tomorrow? (yes or no)
+
+      {guide_after_moult}
+
+      Same stop tomorrow? (yes or no)
+      {goodbye}
+      """)
+  })
+}
+
+// Checks that the run printed nothing, named the file and exited with 2.
+fn expect_refusal(run: CommandResult, name: Str) {
+  expect run.exit_code == 2 and run.stdout == "" and run.stderr.contains(name)
+}
+
+test "a file that isn't a save is refused, and left as it was" with scenarios {
+  contents = each("mints\nwool\n", "", "Mittens Off save\nmints", "wool".repeat(20_000))
+  with_game(() => {
+    write_file("shopping.txt", contents)
+    expect_refusal(run_command("--save shopping.txt", input: "off\n"), "shopping.txt")
+    inside = run_command("--seed 11 --save shopping.txt/stop.sav", input: "off\n")
+    expect_refusal(inside, "stop.sav")
+    expect read_file("shopping.txt") == contents
   })
 }

@@ -5,6 +5,9 @@ import ./game { Game }
 
 const heading = "Mittens Off save\n"
 
+// A save has a few thousand bytes, so a file that's far larger needn't be read to be refused.
+pub const max_bytes = 65_536
+
 pub table Unreadable | message: LogLine {
   not_a_save         | "this isn't a save"
   damaged            | "this save is damaged"
