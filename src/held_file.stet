@@ -24,6 +24,9 @@ pub fn HeldFile.open(path: Path, max_bytes: Size) -> HeldFile {
   // Its holder may have replaced it, and let go of this version, since it was opened.
   if not has_name(file, path) { fail io.error(path, :busy) }
   contents = file.read_all(max_bytes)
+
+  // The last run may have been killed before it made the name durable.
+  io.sync_parent(file_details.resolve_link(path))
   HeldFile { path, held: Version { file, contents } }
 }
 
@@ -50,7 +53,7 @@ pub fn HeldFile.write(edit self, contents: [u8]) {
 fn HeldFile.replace(edit self, target: Path, contents: [u8]) {
   // A file that has been removed is made again, but nobody else's work is written over.
   exists = io.exists(target)
-  if exists and not @is_untouched() { fail io.error(@path, :changed) }
+  if exists { @check_untouched() }
 
   file = file_details.with_parent(target, (folder, name) => {
     overwrite: system.Overwrite = if exists { :writable } else { :nothing }
@@ -70,9 +73,11 @@ fn HeldFile.replace(edit self, target: Path, contents: [u8]) {
   @held = Version { file, contents }
 }
 
-fn HeldFile.is_untouched(self) -> Bool {
-  version = @held else return false
-  has_name(version.file, @path) and version.file.read_all() == version.contents
+fn HeldFile.check_untouched(self) {
+  version = @held else fail io.error(@path, :exists)
+  if not has_name(version.file, @path) or version.file.read_all() != version.contents {
+    fail io.error(@path, :changed)
+  }
 }
 
 // Fills a draft, and gives it its name.

@@ -22,7 +22,7 @@ Options is cli.Cli { seed as "--seed N", save as "--save FILE" }
 // Going home isn't saved, which keeps the player's place.
 fn show(page: Page, game: Game, edit save: HeldFile?) {
   if not game.is_over() and edit save is some(file) {
-    file.write(saves.encode(game)) catch e { fail io.error(file.path, e.reason) }
+    file.write(saves.encode(game)) catch e { fail refusal(file.path, e) }
   }
 
   for line in page.lines { Console.print(line) }
@@ -31,10 +31,10 @@ fn show(page: Page, game: Game, edit save: HeldFile?) {
   if save is not none { _ = Stdout.flush() }
 }
 
-fn open_save(path: Path) -> HeldFile {
-  HeldFile.open(path, saves.max_bytes) catch io.Error { reason: :busy, .. } {
-    fail error.other("{path}: another run is using it")
-  }
+// Names the save as the player did, whichever link or folder the failure came from.
+fn refusal(path: Path, failure: io.Error) -> error.Error {
+  if failure.reason is :busy | :exists { return error.other("{path}: another run is using it") }
+  error.other("{io.error(path, failure.reason)}")
 }
 
 fn open_game(seed: Int?, save: HeldFile?, edit page: Page) -> Game {
@@ -48,7 +48,12 @@ fn open_game(seed: Int?, save: HeldFile?, edit page: Page) -> Game {
 }
 
 fn play(seed: Int?, path: Path?) {
-  var save = if path is some(named) { open_save(named) } else { none }
+  var save = if path is some(named) {
+    HeldFile.open(named, saves.max_bytes) catch e { fail refusal(named, e) }
+  } else {
+    none
+  }
+
   var opening = Page.new(), input = io.stdin()
   var game = open_game(seed, save, edit opening)
   show(opening, game, edit save)

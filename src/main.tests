@@ -269,3 +269,83 @@ test "a file that isn't a save is refused, and left as it was" with scenarios {
     expect read_file("shopping.txt") == contents
   })
 }
+
+test "a sitting that's broken off anywhere plays as an unbroken one" (seed: u32, stops: [u8; 3])
+    with scenarios {
+  lines = "off\n1\nyes\n".repeat(40).lines().map(line => "{line}\n")
+  ends = stops.map(stop => Int(stop) % lines.size).sorted() + [lines.size]
+  with_game(() => {
+    var printed = "", from = 0
+    for index, to in ends {
+      greeting = if index == 0 { "" } else { run_command("--save stop.sav").stdout }
+      run = run_command("--seed {seed} --save stop.sav", input: lines[from..to].join(""))
+      printed.add(run.stdout.trim_prefix(before_goodbye(greeting)).trim_suffix("{goodbye}\n"))
+      from = to
+    }
+
+    expect printed == before_goodbye(run_command("--seed {seed}", input: lines.join("")).stdout)
+  })
+}
+
+fn before_goodbye(printed: Str) -> Str { printed.trim_suffix("{goodbye}\n") }
+
+// Leaves a save that's waiting for the player's card, where a second `1` would change nothing.
+fn save_at_your_line() {
+  expect run_command("--seed 11 --save stop.sav", input: "\n\n\n").exit_code == 0
+}
+
+test "a kill, a power cut or a failing disk leaves the save before or after a move" with scenarios {
+  with_game(() => {
+    save_at_your_line()
+    scenarios.check_all_or_nothing("--save stop.sav", input: "1\n", reads: ["--save stop.sav"])
+  })
+}
+
+test "a first save that's interrupted is whole or isn't there" with scenarios {
+  with_game(() => scenarios.check_all_or_nothing("--seed 11 --save stop.sav"))
+}
+
+test "two runs at once never lose or repeat a move" with scenarios {
+  has_save = each(true, false)
+  with_game(() => {
+    if has_save { _ = run_command("--seed 11 --save stop.sav") }
+    scenarios.check_concurrent(
+      "--seed 11 --save stop.sav",
+      "--seed 11 --save stop.sav",
+      busy: ["another run"],
+      first_input: "off\noff\n",
+      second_input: "\n",
+    )
+  })
+}
+
+test "a save that's in use is refused, and is free again after a kill" with scenarios {
+  with_game(() => {
+    process = start_command("--seed 11 --save stop.sav")
+    process.type_text("\n\n\n1\noff\n")
+    expect becomes_true(1s, () => process.stdout().ends_with("{line_6}\n"))
+    before = scenarios.read_file_bytes("stop.sav")
+    expect_refusal(run_command("--save stop.sav", input: "off\n"), "stop.sav")
+    expect scenarios.read_file_bytes("stop.sav") == before
+
+    process.signal(:kill)
+    _ = process.wait_for_exit(1s)
+    expect run_command("--save stop.sav").stdout.ends_with("{line_6}\n{goodbye}\n")
+  })
+}
+
+test "on a full disk, a look still works, but a move's result isn't shown" with scenarios {
+  with_game(() => {
+    save_at_your_line()
+    before = scenarios.read_file_bytes("stop.sav")
+    scenarios.main_host().edit_disk(disk => { disk.free_bytes = 0 })
+    looked = run_command("--save stop.sav", input: "winter\n")
+    moved = run_command("--save stop.sav", input: "winter\n1\nguide\n")
+    expect looked.exit_code == 0 and moved.exit_code == 2 and moved.stderr.contains("stop.sav")
+    expect moved.stdout == before_goodbye(looked.stdout)
+    expect scenarios.read_file_bytes("stop.sav") == before
+
+    expect_refusal(run_command("--save new.sav"), "new.sav")
+    expect read_file("new.sav") is none
+  })
+}

@@ -1,0 +1,42 @@
+#!/bin/sh
+# Tries --save on a real disk, with the built program, $PROGRAM. It runs in an empty folder.
+set -eu
+
+moves() { awk -v rounds="$1" 'BEGIN { for (i = 0; i < rounds; i++) print "off\n1\nyes" }'; }
+
+# Without --save, no file is made.
+moves 20 | "$PROGRAM" > /dev/null
+[ -z "$(ls -A)" ]
+
+# A long sitting prints the same with a save as without, and other runs never get in between its
+# moves. Its input stays open until they've finished trying.
+mkfifo typed
+"$PROGRAM" --seed 7 --save stop.sav < typed > saved.out &
+player=$!
+exec 3> typed
+tries=0
+until [ -s saved.out ]; do
+  tries=$((tries + 1))
+  [ "$tries" -lt 300 ]
+  sleep 0.1
+done
+
+moves 400 >&3
+for _ in $(seq 200); do
+  status=0
+  echo off | "$PROGRAM" --save stop.sav > out 2> err || status=$?
+  [ "$status" = 2 ]
+  [ ! -s out ]
+  grep -q stop.sav err
+done
+
+exec 3>&-
+wait "$player"
+moves 400 | "$PROGRAM" --seed 7 | cmp - saved.out
+[ "$(wc -c < stop.sav)" -lt 4096 ]
+
+# A move that can't be written isn't shown, and leaves the save as it was.
+cp stop.sav before.sav
+printed=$(ulimit -f 1; moves 1 | "$PROGRAM" --save stop.sav 2>&1 || echo "exit $?")
+case "$printed" in *stop.sav*"exit 2") ;; *) exit 1 ;; esac
+cmp stop.sav before.sav
