@@ -40,7 +40,7 @@ pub type Slot = Int where 0 <= it < hand_size  // A position in a hand.
 // `cards` has each seat's hand in turn, and then the pile.
 pub type Deck { cards: [Handshape; deck_size] }
   // No card appears or vanishes.
-  claim every handshape: Handshape { @cards.count(card => card == handshape) == copies }
+  claim every handshape in Handshape.all { @cards.count(card => card == handshape) == copies }
 
 pub Deck is Bytes
 

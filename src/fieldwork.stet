@@ -13,6 +13,8 @@ pub type Fieldwork {
   pub readonly guide: Guide = Guide.new(),
   pub readonly reads: Tally = [0; cards.seat_count],
 }
+  claim habits.is_full_set(@habits)
+
   // Whatever the guide has in ink is a habit that your friends have now.
   // allow(slow-guard): there are only 12 habits
   claim every habit in @guide.inked { @habits.has(habit) }
@@ -28,8 +30,7 @@ pub data Sighting { signer: Seat, gestures: List<Gesture>, secret: Secret, is_yo
 
 // Takes notes on a friend's sign, and returns the habits that it inks in.
 pub fn Fieldwork.observe(edit self, seen: Sighting) -> List<Habit> {
-  claim @habits == old @habits and @guide.inked == old @guide.inked + result
-  claim (old @guide.life_list).is_prefix_of(@guide.life_list)
+  claim @adds_to(old self) and @guide.inked == old @guide.inked + result
   claim every seat: Seat {
     @reads[Int(seat)] == old @reads[Int(seat)] + if (old self).is_read(seat, seen) { 1 } else { 0 }
   }
@@ -48,6 +49,13 @@ pub fn Fieldwork.observe(edit self, seen: Sighting) -> List<Habit> {
   inked
 }
 
+// Whether the habits are as they were, and the ink and the life list have only been added to.
+pub spec fn Fieldwork.adds_to(self, before: Fieldwork) -> Bool {
+  @habits == before.habits
+    and before.guide.inked.is_prefix_of(@guide.inked)
+    and before.guide.life_list.is_prefix_of(@guide.life_list)
+}
+
 // Whether your own demand caught this friend's bluff, while they made a gesture that's in ink.
 pub spec fn Fieldwork.is_read(self, friend: Seat, seen: Sighting) -> Bool {
   seen.signer == friend
@@ -58,12 +66,52 @@ pub spec fn Fieldwork.is_read(self, friend: Seat, seen: Sighting) -> Bool {
 
 // Gives new habits to each friend who has been read often enough, and returns those friends.
 pub fn Fieldwork.moult(edit self, edit rng: Rng) -> List<Seat> {
-  noticed = cards.friend_seats.filter(friend => @reads[Int(friend)] >= reads_to_moult)
-  for friend in noticed {
-    @reads[Int(friend)] = 0
-    @guide.forget(friend)
-    habits.redeal(edit @habits, friend, edit rng)
-  }
+  spec before = old self
+  claim @has_moulted_from(before)
+  claim every seat: Seat { result.has(seat) == before.is_due(seat) }
+  claim if result.is_empty() { identical(self, before) and identical(rng, old rng) }
 
+  var noticed = List<Seat>()
+  if @moult_if_due(:ines, edit rng) { noticed.push(:ines) }
+  if @moult_if_due(:kofi, edit rng) { noticed.push(:kofi) }
+  if @moult_if_due(:bea, edit rng) { noticed.push(:bea) }
   noticed
+}
+
+fn Fieldwork.moult_if_due(edit self, friend: Seat, edit rng: Rng) -> Bool {
+  if @reads[Int(friend)] < reads_to_moult { return false }
+  @reads[Int(friend)] = 0
+  @guide.forget(friend)
+  habits.redeal(edit @habits, friend, edit rng)
+  true
+}
+
+pub spec fn Fieldwork.is_due(self, seat: Seat) -> Bool { seat != :you and @reads[Int(seat)] >= 3 }
+
+// Whether this gesture loses its meaning and its entry when the night ends.
+spec fn Fieldwork.is_doomed(self, gesture: Gesture) -> Bool {
+  @is_due(gesture.owner) and gesture != :eyebrows
+}
+
+// Whether just the friends who were due have moulted, and all else is as it was before.
+pub spec fn Fieldwork.has_moulted_from(self, before: Fieldwork) -> Bool {
+  @guide.life_list == before.guide.life_list
+    and (every seat: Seat {
+      if before.is_due(seat) {
+        @reads[Int(seat)] == 0 and habits.has_new_habits(seat, before.habits, @habits)
+      } else {
+        @reads[Int(seat)] == before.reads[Int(seat)]
+      }
+    })
+    and (every at in 0..12 {
+      before.is_doomed(before.habits[at].gesture) or @habits[at] == before.habits[at]
+    })
+    and (every habit: Habit {
+      @guide.inked.has(habit)
+        == (before.guide.inked.has(habit) and not before.is_doomed(habit.gesture))
+    })
+    and every gesture: Gesture {
+      @guide.notes_on(gesture)
+        == if before.is_doomed(gesture) { none } else { before.guide.notes_on(gesture) }
+    }
 }

@@ -45,7 +45,8 @@ pub fn Game.new(seed: Int, edit page: Page) -> Game {
   claim any rng: Rng { result.has_real_tells(rng) }
 
   // Nobody starts out knowing anything, so your first hand can't reach the friends' memories.
-  claim result.fieldwork.guide.inked.is_empty()
+  claim result.fieldwork.guide.inked.is_empty() and result.fieldwork.guide.life_list.is_empty()
+  claim every reads in result.fieldwork.reads { reads == 0 }
   claim every gesture: Gesture { result.gossip.reputation(gesture) == 0 }
   claim every nights in result.heater_nights { nights == 0 }
 
@@ -114,7 +115,7 @@ pub fn Game.respond(edit self, command: Command, edit page: Page) {
   // night is whatever `start_night` deals, whose fairness is only tested.
   claim if before.slot_played_by(command) is some(slot) {
     (drawn, rng) = cards.draw(before.rng_after_demands(command))
-    is_swapped(before.night, slot, drawn, @night) and @has_real_tells(rng)
+    is_swapped(before.night, slot, drawn, @night) and @follows(before.fieldwork_after(command), rng)
   }
 
   claim @night_number == before.night_number + if is_next_night { 1 } else { 0 }
@@ -123,10 +124,20 @@ pub fn Game.respond(edit self, command: Command, edit page: Page) {
     identical(@night, night) and @has_real_tells(rng)
   }
 
-  // The habits, the guide and the friends' memories last for the sitting, and only a mitten that
-  // comes off teaches anyone anything.
-  claim @fieldwork.habits == before.fieldwork.habits and @first_joke == before.first_joke
-  claim before.fieldwork.guide.inked.is_prefix_of(@fieldwork.guide.inked)
+  // Habits only change, and entries only leave the guide, in the moults after a punchline. The life
+  // list never loses one.
+  spec noted = before.fieldwork_after(command)
+  claim noted.adds_to(before.fieldwork)
+  claim if before.slot_played_by(command) is not none and @night.is_over() {
+    @fieldwork.has_moulted_from(noted)
+  } else {
+    identical(@fieldwork, noted)
+  }
+
+  claim before.fieldwork.guide.life_list.is_prefix_of(@fieldwork.guide.life_list)
+
+  // The friends' memories last for the sitting, and only a mitten that comes off changes them.
+  claim @first_joke == before.first_joke
   claim if before.slot_played_by(command) is some(slot)
       and before.accuser_after(command) is not none {
     is_remembered(
@@ -136,7 +147,7 @@ pub fn Game.respond(edit self, command: Command, edit page: Page) {
       @gossip,
     )
   } else {
-    identical(@gossip, before.gossip) and identical(@fieldwork.guide, before.fieldwork.guide)
+    identical(@gossip, before.gossip)
   }
 
   // The heater is counted once, as the punchline is settled, for each player who shares it.
@@ -242,14 +253,15 @@ fn Game.settle(edit self, sign: Sign, accuser: Seat?, edit page: Page) {
   spec drawn = cards.draw(before.rng)
   claim is_settled(before.night, sign.slot, accuser, @night)
   claim is_swapped(before.night, sign.slot, drawn.0, @night)
-  claim @is_in_step() and @has_real_tells(drawn.1) and @has_counted_heater(before.heater_nights)
-  claim (@fieldwork.habits, @first_joke, @night_number)
-    == (before.fieldwork.habits, before.first_joke, before.night_number)
-  claim before.fieldwork.guide.inked.is_prefix_of(@fieldwork.guide.inked)
+  claim @is_in_step() and @has_counted_heater(before.heater_nights)
+  spec noted = before.fieldwork_with(sign.slot, sign.gestures, accuser)
+  claim noted.adds_to(before.fieldwork) and @follows(noted, drawn.1)
+  claim if @night.is_over() { @fieldwork.has_moulted_from(noted) }
+  claim (@first_joke, @night_number) == (before.first_joke, before.night_number)
   claim if accuser is not none {
     is_remembered(before.gossip, sign.gestures, is_bluff(before.night, sign.slot), @gossip)
   } else {
-    identical(@gossip, before.gossip) and identical(@fieldwork.guide, before.fieldwork.guide)
+    identical(@gossip, before.gossip)
   }
 
   seen = @sighting(sign, accuser)
@@ -260,7 +272,22 @@ fn Game.settle(edit self, sign: Sign, accuser: Seat?, edit page: Page) {
 }
 
 fn Game.end_night(edit self, edit page: Page) {
-  for seat in @night.warmest() { @heater_nights[Int(seat)] += 1 }
+  require @night.is_over()
+  claim @has_counted_heater(old @heater_nights) and @follows(old @fieldwork, old @rng)
+  claim @fieldwork.has_moulted_from(old @fieldwork)
+  claim identical(self, Game {
+    ..old self,
+    heater_nights: @heater_nights,
+    fieldwork: @fieldwork,
+    rng: @rng,
+    phase: :another_night,
+  })
+
+  warmest = @night.warmest()
+  for index, edit nights in @heater_nights {
+    if warmest.has(Seat.all[index]) { nights += 1 }
+  }
+
   screens.show_ending(edit page, @night)
   screens.show_heater_nights(edit page, @heater_nights)
   @fieldwork.guide.show(edit page)
@@ -284,8 +311,11 @@ fn Game.sighting(self, sign: Sign, accuser: Seat?) -> Sighting {
 // You and your friends all learn from a mitten that comes off.
 fn Game.take_notes(edit self, seen: Sighting, edit page: Page) {
   claim identical(self, Game { ..old self, fieldwork: @fieldwork, gossip: @gossip })
-  claim @fieldwork.habits == old @fieldwork.habits
-  claim (old @fieldwork.guide.inked).is_prefix_of(@fieldwork.guide.inked)
+  claim identical(
+    @fieldwork,
+    if seen.signer == :you { old @fieldwork } else { observed(old @fieldwork, seen) },
+  )
+  claim @fieldwork.adds_to(old @fieldwork)
   claim is_remembered(old @gossip, seen.gestures, seen.secret.is_bluff(), @gossip)
 
   if seen.signer != :you {

@@ -9,7 +9,7 @@ import ./page { Page }
 const glimpses_to_ink = 2
 
 // What has been seen of one gesture. A glimpse is a sighting that bore out its real meaning.
-data Notes { bluffs: Int = 0, truths: Int = 0, glimpses: Int = 0 }
+pub data Notes { bluffs: Int = 0, truths: Int = 0, glimpses: Int = 0 }
 
 // `life_list` has every entry that was ever inked in, oldest first.
 pub type Guide {
@@ -19,7 +19,8 @@ pub type Guide {
 }
   // allow(slow-guard): there are only 75 entries
   claim every habit in @inked { @life_list.has(habit) }
-  claim every habit in @life_list { @life_list.count_of(habit) == 1 }
+  // allow(slow-guard): the same
+  claim every habit in @life_list { @life_list.count(each => each == habit) == 1 }
 
 pub Guide is Bytes
 
@@ -56,9 +57,21 @@ pub fn Guide.record(edit self, habit: Habit, secret: Secret, is_your_demand: Boo
 
 // Takes out the entries, in ink and in pencil, that this friend's moult has put in doubt.
 pub fn Guide.forget(edit self, friend: Seat) {
+  claim @life_list == old @life_list
+  claim every habit: Habit {
+    @inked.has(habit) == ((old @inked).has(habit) and not habit.gesture.moults_with(friend))
+  }
+
+  claim every gesture: Gesture {
+    @notes_on(gesture)
+      == if gesture.moults_with(friend) { none } else { (old self).notes_on(gesture) }
+  }
+
   @inked.retain(habit => not habit.gesture.moults_with(friend))
   @notes.retain((gesture, _) => not gesture.moults_with(friend))
 }
+
+pub spec fn Guide.notes_on(self, gesture: Gesture) -> Notes? { @notes.get(gesture) }
 
 // What the guide says that a gesture means, if it's been inked in.
 pub fn Guide.meaning_of(self, gesture: Gesture) -> Meaning? {

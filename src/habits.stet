@@ -54,14 +54,34 @@ table chance(meaning: Meaning, is_true: Bool) -> Int {
   _              | true  => 80
 }
 
-// Gives each friend one habit of each kind, in the order of the gestures.
+// Whether each friend's gesture has one meaning, in the order of the gestures, each friend has one
+// habit of each kind, and Ines's eyebrows mean what they always do.
+pub fn is_full_set(habits: [Habit]) -> Bool {
+  habits.size == habit_count
+    and habits[0].meaning == :holding_nothing
+    and (every at in 0..habit_count { Int(habits[at].gesture) == at })
+    and every a in 0..habit_count, b in 0..a {
+      a / 4 != b / 4 or not habits[a].meaning.is_like(habits[b].meaning)
+    }
+}
+
 pub fn deal_habits(edit rng: Rng) -> List<Habit> {
+  claim is_full_set(result)
+
   var habits = List<Habit>()
-  for seat in cards.friend_seats { habits.extend(deal_to(seat, edit rng)) }
+  habits.extend(deal_to(:ines, edit rng))
+  habits.extend(deal_to(:kofi, edit rng))
+  habits.extend(deal_to(:bea, edit rng))
   habits
 }
 
+// Gives a friend one habit of each kind.
 fn deal_to(friend: Seat, edit rng: Rng) -> [Habit; 4] {
+  require friend != :you
+  claim every at in 0..4 { Int(result[at].gesture) == first_habit(friend) + at }
+  claim every a in 0..4, b in 0..a { not result[a].meaning.is_like(result[b].meaning) }
+  claim if friend == :ines { result[0].meaning == :holding_nothing }
+
   favorite = Handshape.all[rng.below(Handshape.all.size)]
   var meanings: [Meaning; 4] = [:holding_nothing, :telling_truth, :making(favorite), :just_cold]
 
@@ -81,6 +101,13 @@ fn first_habit(friend: Seat) -> Size { 4 * Int(friend) }
 
 // Deals a friend's habits afresh, until at least two of them are of another kind than they were.
 pub fn redeal(edit habits: List<Habit>, friend: Seat, edit rng: Rng) {
+  require friend != :you
+  proved require is_full_set(habits)
+  claim is_full_set(habits) and has_new_habits(friend, old habits, habits)
+  claim every at in 0..habit_count {
+    habits[at].gesture.moults_with(friend) or habits[at] == (old habits)[at]
+  }
+
   first = first_habit(friend)
   loop {
     fresh = deal_to(friend, edit rng)
@@ -89,6 +116,26 @@ pub fn redeal(edit habits: List<Habit>, friend: Seat, edit rng: Rng) {
       for at, habit in fresh { habits[first + at] = habit }
       return
     }
+  }
+}
+
+// Whether at least two of this friend's gestures have changed to another kind of habit.
+pub spec fn has_new_habits(friend: Seat, before: [Habit], after: [Habit]) -> Bool {
+  first = 4 * Int(friend)
+  change_at(before, after, first)
+      + change_at(before, after, first + 1)
+      + change_at(before, after, first + 2)
+      + change_at(before, after, first + 3)
+    >= 2
+}
+
+spec fn change_at(before: [Habit], after: [Habit], at: Int) -> Int {
+  if before.get(at) is some(was)
+      and after.get(at) is some(now)
+      and not now.meaning.is_like(was.meaning) {
+    1
+  } else {
+    0
   }
 }
 

@@ -21,6 +21,10 @@ Options is cli.Cli { seed as "--seed N", save as "--save FILE" }
 // Saves the game and only then prints the page, so that nothing that was seen can be taken back.
 // Going home isn't saved, which keeps the player's place.
 fn show(page: Page, game: Game, edit save: HeldFile?) {
+  claim before Console.print(_) {
+    old save is none or game.is_over() or HeldFile.write returned _
+  }
+
   if not game.is_over() and edit save is some(file) {
     file.write(saves.encode(game)) catch e { fail refusal(file.path, e) }
   }

@@ -17,6 +17,9 @@ pub fn friends_never_see_your_cards(
   claim a.night.outcomes.size == b.night.outcomes.size
   claim last_accuser(a.night) == last_accuser(b.night)
 
+  // The same friends moult in both, to the same habits, whatever you held or played.
+  claim identical(a.fieldwork, b.fieldwork)
+
   // If your mitten stays on, your card leaves no trace in anything that they know or do next.
   claim if (old a).phase is :your_card and last_accuser(a.night) is none {
     are_same_to_friends(a, b)
@@ -27,10 +30,24 @@ pub fn friends_never_see_your_cards(
     are_same_to_friends(a, b)
   }
 
+  proof maps_go_by_entries()
   spec (a0, b0) = (a, b)
   a.respond(in_a, edit page)
   b.respond(in_b, edit page)
   proof if a0.slot_played_by(in_a) is not none { same_accuser(a0, in_a, b0, in_b) }
+  proof if a0.slot_played_by(in_a) is not none { same_notes(a0, in_a, b0, in_b) }
+  prove a.night.is_over() == b.night.is_over()
+  spec has_moved = a0.slot_played_by(in_a) is not none
+  prove has_moved == (b0.slot_played_by(in_b) is not none)
+  prove if not has_moved { identical(a.fieldwork, b.fieldwork) }
+  spec (noted, rng) = (a0.fieldwork_after(in_a), cards.draw(a0.rng_after_demands(in_a)).1)
+  prove if has_moved { a.follows(noted, rng) }
+  prove if has_moved { b.follows(noted, rng) }
+  prove if has_moved and a.night.is_over() {
+    identical(a.fieldwork, b.fieldwork) and identical(a.rng, b.rng)
+  }
+
+  prove identical(a.fieldwork, b.fieldwork)
   proof if a.phase is :your_demand(_)
       and b.phase is :your_demand(_)
       and are_same_nights(a.night, b.night) {
@@ -49,19 +66,26 @@ proof fn same_accuser(a: Game, in_a: Command, b: Game, in_b: Command) {
   friends.your_cards_are_secret(a.night, b.night, seen_b, draw_moods(a.rng).0)
 }
 
+proof fn same_notes(a: Game, in_a: Command, b: Game, in_b: Command) {
+  require a.is_in_step(), b.is_in_step(), are_same_to_friends(a, b), are_alike(a, in_a, b, in_b)
+  require a.slot_played_by(in_a) is not none, a.accuser_after(in_a) == b.accuser_after(in_b)
+  claim identical(a.fieldwork_after(in_a), b.fieldwork_after(in_b))
+  claim identical(a.rng_after_demands(in_a), b.rng_after_demands(in_b))
+}
+
 proof fn same_view(a: Night, b: Night) {
   require are_same_nights(a, b), not a.is_over(), a.signer() != :you
   claim friends.choose_card(a.view(a.signer())) == friends.choose_card(b.view(b.signer()))
 }
 
-// Whether the games differ only in your hand, the pile and your field guide. The phase has any
-// friend's face-down card and gestures, and the generator has their moods to come.
+// Whether the games differ only in your hand, the pile and the heater nights. The phase has any
+// friend's face-down card and gestures, and the generator has their moods and new habits to come.
 spec fn are_same_to_friends(a: Game, b: Game) -> Bool {
   are_same_nights(a.night, b.night)
     and a.phase == b.phase
     and identical(a.rng, b.rng)
-    and (a.fieldwork.habits, a.night_number, a.first_joke)
-      == (b.fieldwork.habits, b.night_number, b.first_joke)
+    and identical(a.fieldwork, b.fieldwork)
+    and (a.night_number, a.first_joke) == (b.night_number, b.first_joke)
     and every gesture: Gesture { a.gossip.reputation(gesture) == b.gossip.reputation(gesture) }
 }
 

@@ -69,6 +69,42 @@ spec fn Game.has_real_tells(self, rng: Rng) -> Bool {
   }
 }
 
+// The fieldwork once any notes have been taken on the line that this command ends.
+spec fn Game.fieldwork_after(self, command: Command) -> Fieldwork {
+  slot = @slot_played_by(command) else return @fieldwork
+  @fieldwork_with(slot, @gestures_with(command), @accuser_after(command))
+}
+
+spec fn Game.fieldwork_with(
+  self,
+  slot: Slot,
+  gestures: List<Gesture>,
+  accuser: Seat?,
+) -> Fieldwork {
+  if accuser is none or @night.signer() == :you { return @fieldwork }
+  hand = @night.hand(@night.signer())
+  secret = Secret { hand, card: hand[slot], needed: @night.line().word.handshape }
+  observed(@fieldwork, Sighting {
+    signer: @night.signer(),
+    gestures,
+    secret,
+    is_your_demand: accuser == Seat.you,
+  })
+}
+
+// Whether the game has gone on from a settled line, which left this fieldwork and this generator:
+// to the moults if it was the punchline, and otherwise to the next signer's tells.
+spec fn Game.follows(self, work: Fieldwork, rng: Rng) -> Bool {
+  if @night.is_over() {
+    // A moult deals until enough has changed, so that it ends has to be said.
+    if not (draw_moults(work, rng) returns _) { return false }
+    (moulted, rng_after) = draw_moults(work, rng)
+    identical(@fieldwork, moulted) and identical(@rng, rng_after) and @phase is :another_night
+  } else {
+    identical(@fieldwork, work) and @has_real_tells(rng)
+  }
+}
+
 // What everyone saw the signer do, on the line that this command ends.
 spec fn Game.gestures_with(self, command: Command) -> List<Gesture> {
   match (@phase, command) {
@@ -121,6 +157,13 @@ spec fn is_settled(before: Night, slot: Slot, accuser: Seat?, after: Night) -> B
     }
 }
 
+// The fieldwork after a friend's mitten has come off.
+fn observed(work: Fieldwork, seen: Sighting) -> Fieldwork {
+  var after = copy work
+  _ = after.observe(seen)
+  after
+}
+
 // A claim can't edit a generator, so each of these returns what it drew, and the generator after.
 fn draw_moods(rng: Rng) -> (Moods, Rng) {
   var ahead = copy rng
@@ -132,6 +175,12 @@ fn draw_gestures(dealt: [Habit], signer: Seat, secret: Secret, rng: Rng) -> (Lis
   var ahead = copy rng
   gestures = habits.gestures(dealt, signer, secret, edit ahead)
   (gestures, ahead)
+}
+
+fn draw_moults(work: Fieldwork, rng: Rng) -> (Fieldwork, Rng) {
+  var after = copy work, ahead = copy rng
+  _ = after.moult(edit ahead)
+  (after, ahead)
 }
 
 fn deal(first_joke: Size, number: Int, rng: Rng) -> (Night, Rng) {
