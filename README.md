@@ -5,8 +5,9 @@ joke around in an invented sign language. A word is a place, a movement and a ha
 hide the handshape, so GOOSE, BISHOP and LANDLORD look identical.
 
     stet build
-    tmp/main              # a new sitting
-    tmp/main --seed 11    # the same deals and habits every time
+    tmp/main                  # a new sitting
+    tmp/main --seed 11        # the same deals and habits every time
+    tmp/main --save stop.sav  # a sitting that you can come back to
 
 ## Playing
 
@@ -32,8 +33,36 @@ warmth to whoever was right. With `--seed 11`, after Enter, Enter, Enter and `1`
 
 After sixteen lines the joke is retold with every exposed wrong word left in, and the warmest player
 gets the seat over the heater. Then you can meet again tomorrow. The tells that you catch collect in
-your field guide, and your friends keep notes on you too. `guide`, `joke`, `signs`, `help` and
-`quit` work at any time. Nothing is saved.
+your field guide, and your friends keep notes on you too. `guide`, `winter`, `joke`, `signs`,
+`help` and `quit` work at any time.
+
+## Moulting
+
+You *read* a friend when your own demand catches their bluff while they make a gesture that was
+already inked in. That counts once a line, and counts carry over between nights. When a night ends,
+each friend with three or more reads notices, and moults. Their reads return to 0, their habits are
+dealt afresh, and their entries leave your guide, to be earned again. Only Ines's eyebrows keep
+their meaning and their entry.
+
+The life list has every different entry that you've ever inked in, oldest first, out of a possible
+75. `winter` shows it, with your reads and how many nights each player has had the heater:
+
+    Heater nights: Ines 0, Kofi 0, Bea 0, You 0.
+    Times read: Ines 0, Kofi 0, Bea 0.
+    LIFE LIST (1 of 75)
+      + Ines, winter plumage. Raises her eyebrows early when holding nothing.
+
+An entry has a `+` if it's inked in now, and otherwise a `-`.
+
+## Saving
+
+`--save FILE` keeps the whole sitting in FILE, which stays under 4 KB. If FILE isn't there, a new
+sitting starts. If it is, you're back at the question that was waiting, and `--seed` is ignored.
+Each move is saved before its result is printed, so leave however you like, but you can't take back
+a move that you've seen. Without `--save`, no file is touched.
+
+If FILE isn't a save, is damaged, is in use by another run or can't be written, the game names it on
+standard error, leaves it as it was, and exits with 2.
 
 ## What's proved
 
@@ -44,44 +73,60 @@ calls for each line that you type. src/turns.stet defines their terms.
   the card that its signer put down. No two words are signed alike.
 - **Your friends never see your cards.** Take two games that differ only in your hand, the pile and
   the card that you play. The same friend demands the mitten in both, or nobody does. Their cards,
-  gestures, moods and memories also stay the same, until a mitten shows a different word or one of
-  them draws a different card from the pile. The proof is in src/secrecy.stet.
+  gestures, moods, memories and moults also stay the same, until a mitten shows a different word or
+  one of them draws a different card from the pile. The proof is in src/secrecy.stet.
 - **The right player pays.** You get the first chance to demand, and then the first friend after the
   signer who wants to. A caught bluffer or a wrong accuser loses exactly the line's number in warmth
   to the other, and nobody else's warmth changes. Everyone starts each night with 30, and the
-  winners are exactly the warmest.
+  winners are exactly the warmest. Each of them gets one heater night, and nobody else does.
 - **No card appears or vanishes.** The deck always has four of each handshape. You play the card
   that you named, and only if you hold it. A played card changes places with one that's drawn blind
   from the pile, and no other card moves.
 - **The code that picks a friend's tells is given their real hand,** the card in their mitten and
-  the sitting's habits. That the tells follow from those is only tested. The guide never holds a
-  habit that your friends don't have.
-- **Memories last for the sitting.** It starts with no reputations and nothing inked in. The habits
-  never change, and no inked entry is lost. When a mitten comes off, the reputation of each gesture
-  that came with it moves one step toward bluff or truth, up to a limit. At no other time do the
-  guide or the friends' memories change.
+  their present habits. That the tells follow from those is only tested. Each gesture has one
+  meaning, and each friend has one habit of each kind.
+- **Whatever the guide has in ink is true of that friend now.** It's also on the life list, which
+  has each entry once, and is only ever added to, at its end.
+- **A read is counted** just when your own demand catches a friend's bluff while they make a gesture
+  that was already inked in, and once for that line.
+- **Just the friends with three or more reads moult,** when a night ends. Their reads return to 0,
+  at least two of their gestures change meaning, and their entries leave the guide, ink and pencil.
+  Ines's eyebrows, and the other friends' habits, entries and reads, stay as they were. Nothing else
+  changes a habit or removes ink. Apart from moults, the guide only changes when a friend's mitten
+  comes off.
+- **Memories last for the sitting,** even through a moult. It starts with no reputations and nothing
+  inked in. When a mitten comes off, the reputation of each gesture that came with it moves one step
+  toward bluff or truth, up to a limit. At no other time do the friends' memories change.
 - **The joke is finished.** Unless you quit, a night goes on to the punchline. The retelling has a
   word for each line: the real one if it was exposed, and otherwise the one that was claimed.
 - **Only a move changes the game.** A command that isn't understood, only shows something, answers
   another question or names a card that you can't play changes nothing.
+- **The save comes first.** With `--save`, a move's result isn't printed until the call that writes
+  the save has succeeded. What that call leaves on the disk is only tested.
 
-The proofs start once a typed line has been read as a command, and stop before anything is printed.
-They cover calls that return, so they don't rule out a crash, and they take the random number
-library on trust.
+Apart from that last one, the proofs start once a typed line has been read as a command, and stop
+before anything is printed. They cover calls that return, so they don't rule out a crash, or a moult
+that deals for ever, and they take the random number library on trust.
 
 ## What's only tested
 
 - **All that is printed.** A referee (src/referee.tests) keeps its own score and its own guide, and
   checks each screen of random five-night sittings word for word: claims, card lists, who pays whom,
-  warmth, the retelling, the heater and the guide. The dictionary, the wrapping and whose remark is
-  whose have tests of their own. Each command in `help` does what it says there,
-  but the introduction and the advice in `help` aren't checked.
+  warmth, the retelling, the heater, the guide, the moults and `winter`. The dictionary, the
+  wrapping and whose remark is whose have tests of their own. Each command in `help` does what it
+  says there, but the introduction and the advice in `help` aren't checked.
+- **That stopping and coming back changes nothing,** after any command, and shows the waiting line
+  as it was first shown.
+- **The save file:** that a kill, a power cut or a failing disk leaves it just before or just after
+  a move, that two runs never share it, that a damaged one is refused and left alone, and that it's
+  still small after 30,000 commands.
+- That until the first moult, seeds play as they did before there were moults, and that the life
+  list can be finished.
 - **Reading commands:** that a slip of one key does what was meant or nothing, unless it's another
   card's number, and that no word but a card's name makes a move unless `help` offers it.
 - That main prints just what one game says.
-- **What the tells mean and how often they show,** that each gesture has one meaning, and when a
-  habit is inked in. A bot that reads the guide wins at least 30 more of 200 nights than one that
-  only counts cards.
+- **What the tells mean and how often they show,** and when a habit is inked in. A bot that reads
+  the guide wins at least 30 more of 200 nights than one that only counts cards.
 - **How the friends judge:** counting cards, bait, reputations, growing suspicion, knowing what
   their later lines need, and which card they spare for a bluff.
 - That the deal is fair, that habits and the first joke vary, and that the jokes and the punchline
@@ -91,3 +136,6 @@ library on trust.
 
 Indexes and arithmetic that the compiler can't prove safe, and the `require` lines, such as that
 nobody accuses themselves and that no line is played after the punchline.
+
+A save is checked when it's read: its checksum, that its deck is whole, that its ink is true, and
+that its question fits its line.
