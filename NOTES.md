@@ -1,9 +1,12 @@
 # Notes
 
 ## Open questions
-- **Should a gesture that means nothing count for a read?** The ticket says any gesture that was
-  already inked in, so here an "at roost" entry counts, and so does a tell that was a false alarm.
-  Friends would moult less often if only a tell that gave the bluff away counted.
+- **What should elimination do when the handshape tell is a false alarm?** The ticket says that the
+  entry takes the handshape in the mitten, and that one sighting is enough. But that tell also shows
+  on 6% of the signs that have another handshape, and inking one of those in would break rule 4. So
+  on a false alarm the gesture stays in pencil, and the first sighting with its real handshape inks
+  it in. To take any sighting, either ink must be allowed to be wrong, or that tell must have no
+  false alarms, which would change how seeds play.
 
 ## Rules that must always hold
 1. Every claim fits the place and movement that I can see. Only the handshape can be a lie.
@@ -23,6 +26,7 @@
 10. The life list never loses an entry. Only a moult changes a habit, or takes an entry out of the
     guide.
 11. A save file that's refused is left as it was. Without `--save`, no file is touched.
+12. Saves made by earlier versions still open, at the same place, with the same guide.
 
 ## Other rules that a player would notice
 - Everyone starts each night with 30 warmth. It can fall below zero, and nobody is knocked out.
@@ -38,10 +42,13 @@
 - What the gestures mean is dealt at the start of a sitting, and again when their friend moults, except that Ines's eyebrows always mean that she's holding nothing.
 - A tell is inked in once it's borne out on your own demand, or twice on other people's. A meaningless habit is inked in once it's been exposed with both a bluff and a truth. Until then, a gesture has a tally in pencil.
 - A tell for holding nothing is only borne out if the signer's whole hand lacked the word, so a bluffer who was saving the right card stays in pencil.
-- You read a friend when your own demand catches their bluff while they make a gesture that was already inked in. That counts once a line, and counts carry over between nights.
+- When a friend's mitten comes off, on anybody's demand, that usual inking comes first. Then, if exactly three of that friend's gestures are in ink, the fourth is inked in by elimination, even if it's never been seen. Ines's eyebrows count among her three, and can be her fourth.
+- If the fourth is the handshape tell, it waits until a mitten comes off with that gesture and its handshape. One sighting is enough, on anybody's demand.
+- An entry by elimination is announced once, after the line's other new entries, and is then like any other. A save that has a friend with three in ink gets the fourth when that friend's mitten next comes off, and not as it's opened.
+- You read a friend when your own demand catches their bluff while they make a gesture that was inked in before that line. Any inked gesture counts, even one that means nothing or is a false alarm. That counts once a line, and counts carry over between nights.
 - When a night ends, after the guide is shown, each friend with three or more reads moults. Their reads return to 0, their habits are dealt afresh, and their entries leave the guide, ink and pencil. Ines's eyebrows keep their meaning and their entry, even one in pencil.
 - In a moult, at least two gestures change to another kind of habit. A new telltale handshape alone doesn't count as a change, and the old one may be dealt again.
-- An entry that's earned again is announced as new in the guide, and keeps its first place in the life list.
+- An entry that's earned again is announced again, and keeps its first place in the life list.
 - Friends remember how each gesture has lately turned out, yours included, and they get more suspicious toward the punchline. Their memories last for the sitting, even through a moult.
 - `help` lists the other words for each answer. A card can also be played as `play 1` or `big 1`.
 - The end of the input is the same as `quit`. Input that can't be read, or a bad option, exits with 2.
