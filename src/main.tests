@@ -349,3 +349,33 @@ test "on a full disk, a look still works, but a move's result isn't shown" with 
     expect read_file("new.sav") is none
   })
 }
+
+// The program wrote this before the guide could work a habit out, so don't make it again. It's from
+// seed 54, as the second night begins, and Ines and Kofi each have three in ink.
+const older_save: [u8] = embed "../test/before_elimination.sav"
+
+test "an older save opens at the same place, with the same guide" with scenarios {
+  question = "You hold beak, claw, flat. Mitten off? (off, or Enter to let it go)"
+  with_game(() => {
+    write_file("old.sav", older_save)
+    expect run_command("--save old.sav", input: "guide\nwinter\n") == printing("""
+      Back at the stop. Night 2: The Landlord's Will.
+
+      --- Line 1, for 1 warmth --- Ines 30, Kofi 30, Bea 30, You 30
+          The LANDLORD is dying, and resents the expense.
+      Kofi claims LANDLORD: a fist, tapped twice on the forehead.
+      In mittens, it could just as well be goose, bishop or lobster.
+        ~ Kofi puffs out his cheeks. (Guide: for no reason but the cold.)
+      {question}
+
+      {guide_after_moult}
+
+      {question}
+
+      {winter_after_moult}
+
+      {question}
+      {goodbye}
+      """)
+  })
+}
