@@ -290,12 +290,26 @@ test "the life list can be finished" {
   expect game.enter("winter").has("LIFE LIST (75 of 75)")
 }
 
-// The checksum is of what the program printed before it had moults or heater nights.
+// The checksums are of what the program printed before it had moults or heater nights.
 test "until the first moult, a seed plays as it always has" {
   var page = Page.new(), game = Game.new(7, edit page), printed = page.lines
   for _ in 0..8 { printed.append(game.play_night("")) }
   printed.retain(line => not line.starts_with("Heater nights: "))
   expect crc.crc32(0, printed.join("\n")) == 0xc52887ed
+  expect crc.crc32(0, without_guide(printed).join("\n")) == 0x7eb1b86e
+}
+
+// Leaves out the guide, its announcements, and its reminders beside the gestures.
+fn without_guide(printed: [Text]) -> List<Text> {
+  var kept = List<Text>(), is_in_item = false
+  for line in printed {
+    if is_in_item and line.starts_with("    ") { continue }
+    is_in_item = ["  + ", "  ? ", "  ~ "].any(mark => line.starts_with(mark))
+    if line.starts_with("  ~ ") { kept.push(line.cut('.').0) }
+    if not is_in_item and not line.starts_with("A FIELD GUIDE") { kept.push(line) }
+  }
+
+  kept
 }
 
 test "nobody learns anything from a mitten that stays on" (seed: Int) {
