@@ -28,9 +28,14 @@ pub fn Fieldwork.new(edit rng: Rng) -> Fieldwork {
 // A sign whose mitten came off.
 pub data Sighting { signer: Seat, gestures: List<Gesture>, secret: Secret, is_your_demand: Bool }
 
-// Takes notes on a friend's sign, and returns the habits that it inks in.
-pub fn Fieldwork.observe(edit self, seen: Sighting) -> List<Habit> {
-  claim @adds_to(old self) and @guide.inked == old @guide.inked + result
+// The habits that one sighting inks in.
+pub data NewEntries { borne_out: List<Habit>, by_elimination: Habit? }
+
+// Takes notes on a friend's sign, and inks in what it settles.
+pub fn Fieldwork.observe(edit self, seen: Sighting) -> NewEntries {
+  spec sighted = old @guide.inked + result.borne_out
+  claim @adds_to(old self)
+  claim @guide.inked == if result.by_elimination is some(last) { sighted + [last] } else { sighted }
   claim every seat: Seat {
     @reads[Int(seat)] == old @reads[Int(seat)] + if (old self).is_read(seat, seen) { 1 } else { 0 }
   }
@@ -39,14 +44,23 @@ pub fn Fieldwork.observe(edit self, seen: Sighting) -> List<Habit> {
   is_known = @guide.inked.any(habit => seen.gestures.has(habit.gesture))
   if seen.is_your_demand and seen.secret.is_bluff() and is_known { @reads[Int(seen.signer)] += 1 }
 
-  var inked = List<Habit>()
+  var borne_out = List<Habit>()
   for habit in @habits {
     if seen.gestures.has(habit.gesture) and @guide.record(habit, seen.secret, seen.is_your_demand) {
-      inked.push(habit)
+      borne_out.push(habit)
     }
   }
 
-  inked
+  by_elimination = @last_habit(seen)
+  if by_elimination is some(habit) { @guide.ink(habit) }
+  NewEntries { borne_out, by_elimination }
+}
+
+// The signer's fourth habit, if the other three are in ink and it can be worked out from them.
+fn Fieldwork.last_habit(self, seen: Sighting) -> Habit? {
+  left = @habits.filter(habit => habit.gesture.owner == seen.signer and not @guide.inked.has(habit))
+  [last] = left else return none
+  if last.meaning is :making(_) { none } else { last }
 }
 
 // Whether the habits are as they were, and the ink and the life list have only been added to.

@@ -1,3 +1,4 @@
+import ./habits { Meaning }
 import ./page { Page }
 
 const bluff = Secret { hand: [:flat, :fist, :claw], card: :fist, needed: :beak }
@@ -66,11 +67,75 @@ test "Ines's eyebrows keep their entry through a moult, and still count for read
 test "Ines's eyebrows keep an entry that's only in pencil" (seed: Int) {
   var work = start(seed), rng = random.new(seed)
   work.expose(:ines, truth)
-  gestures: List<Gesture> = [:scarf, :stare, :heel]
+  gestures = work.guide.inked.map(habit => habit.gesture)  // A third would give the eyebrows away.
   for _ in 0..3 {
     _ = work.observe(Sighting { signer: :ines, gestures, secret: bluff, is_your_demand: true })
   }
 
   expect work.moult(edit rng) == [Seat.ines]
   expect work.entries() == ["  ? Ines raises her eyebrows early. In pencil: 0 bluffs and 1 truth."]
+}
+
+// Fieldwork in which all of a friend's habits are in ink but the one of this kind, and that habit.
+fn all_but(seed: Int, friend: Seat, kind: Meaning) -> (Fieldwork, Habit) {
+  var work = start(seed)
+  theirs = work.habits.filter(habit => habit.gesture.owner == friend)
+  last = theirs.first_where(habit => habit.meaning.is_like(kind)) else panic("a kind is missing")
+  for habit in theirs {
+    if habit != last { work.guide.ink(habit) }
+  }
+
+  (work, last)
+}
+
+const nothing_new = NewEntries { borne_out: [], by_elimination: none }
+
+test "a fourth habit that needs no handshape is inked in unseen, and only once" (seed: Int) {
+  (signer, is_your_demand) = (each(cards.friend_seats), each(true, false))
+  (before, last) = all_but(seed, signer, each(Meaning.holding_nothing, :telling_truth, :just_cold))
+  var work = copy before
+  expect work.observe(Sighting { signer, gestures: [], secret: truth, is_your_demand })
+    == NewEntries { borne_out: [], by_elimination: last }
+  expect work.guide.meaning_of(last.gesture) == last.meaning and work.guide.life_list.last() == last
+
+  for secret in [bluff, truth] {
+    expect work.observe(Sighting { signer, gestures: [last.gesture], secret, is_your_demand: true })
+      == nothing_new
+  }
+}
+
+test "a fourth habit that's borne out is inked in the usual way" (seed: Int) {
+  (before, last) = all_but(seed, :bea, :telling_truth)
+  var work = copy before
+  seen = Sighting { signer: :bea, gestures: [last.gesture], secret: truth, is_your_demand: true }
+  expect work.observe(seen) == NewEntries { borne_out: [last], by_elimination: none }
+}
+
+test "an entry by elimination counts for reads from the next line on" (seed: Int) {
+  (before, last) = all_but(seed, :kofi, :just_cold)
+  var work = copy before
+  seen = Sighting { signer: :kofi, gestures: [last.gesture], secret: bluff, is_your_demand: true }
+  expect work.observe(seen).by_elimination == last and work.reads == [0, 0, 0, 0]
+  expect work.observe(seen) == nothing_new and work.reads == [0, 1, 0, 0]
+}
+
+test "a guide that has only Ines's unseen eyebrows isn't called blank" (seed: Int) {
+  var work = all_but(seed, :ines, :holding_nothing).0, rng = random.new(seed), page = Page.new()
+  for _ in 0..3 {
+    _ = work.observe(Sighting {
+      signer: :ines,
+      gestures: [:scarf],
+      secret: bluff,
+      is_your_demand: true,
+    })
+  }
+
+  expect work.moult(edit rng) == [Seat.ines]
+  work.guide.show(edit page)
+  expect page.lines == [
+    "",
+    "A FIELD GUIDE TO THE BUS STOP (1 of 12 habits)",
+    "  + Ines, winter plumage. Raises her eyebrows early when holding nothing.",
+    "",
+  ]
 }

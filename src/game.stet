@@ -319,9 +319,7 @@ fn Game.take_notes(edit self, seen: Sighting, edit page: Page) {
   claim is_remembered(old @gossip, seen.gestures, seen.secret.is_bluff(), @gossip)
 
   if seen.signer != :you {
-    for habit in @fieldwork.observe(seen) {
-      page.item("  + ", "New in your field guide: {guide.entry(habit)}")
-    }
+    screens.show_new_entries(edit page, @fieldwork.observe(seen))
   }
 
   for done, gesture in seen.gestures {

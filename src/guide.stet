@@ -50,9 +50,13 @@ pub fn Guide.record(edit self, habit: Habit, secret: Secret, is_your_demand: Boo
   }
 
   if not is_certain or @inked.has(habit) { return false }
+  @ink(habit)
+  true
+}
+
+pub fn Guide.ink(edit self, habit: Habit) {
   @inked.push(habit)
   _ = @life_list.push_unique(habit)
-  true
 }
 
 // Takes out the entries, in ink and in pencil, that this friend's moult has put in doubt.
@@ -112,7 +116,7 @@ pub fn entry_on_you(gesture: Gesture, secret: Secret) -> Text {
 pub fn Guide.show(self, edit page: Page) {
   page.gap()
   page.say("A FIELD GUIDE TO THE BUS STOP ({@inked.size} of {habits.habit_count} habits)")
-  if @notes.is_empty() {
+  if @inked.is_empty() and @notes.is_empty() {
     page.item("  ", "Blank so far. It fills up as mittens come off.")
   }
 

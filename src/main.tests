@@ -172,13 +172,14 @@ test "quit and the end of the input keep your place, and then the seed is ignore
 }
 
 const guide_after_moult = """
-  A FIELD GUIDE TO THE BUS STOP (6 of 12 habits)
+  A FIELD GUIDE TO THE BUS STOP (8 of 12 habits)
     + Ines, winter plumage. Raises her eyebrows early when holding nothing.
     + Ines, display posture. Straightens her scarf when telling the truth.
-    ? Ines holds your eye a beat too long. In pencil: 0 bluffs and 2 truths.
+    + Ines, at roost. Holds your eye a beat too long for no reason but the cold.
     + Ines, distinguishing marks. Rocks back on one heel when there's a beak in
       the mitten.
     + Kofi, at roost. Puffs out his cheeks for no reason but the cold.
+    + Kofi, display posture. Signs with a lot of elbow when telling the truth.
     + Kofi, winter plumage. Glances up the road for the bus when holding
       nothing.
     + Kofi, distinguishing marks. Pulls his hat down when there's a claw in the
@@ -188,7 +189,7 @@ const guide_after_moult = """
 const winter_after_moult = """
   Heater nights: Ines 0, Kofi 0, Bea 0, You 1.
   Times read: Ines 1, Kofi 0, Bea 0.
-  LIFE LIST (7 of 75)
+  LIFE LIST (9 of 75)
     + Ines, winter plumage. Raises her eyebrows early when holding nothing.
     + Kofi, winter plumage. Glances up the road for the bus when holding
       nothing.
@@ -198,7 +199,9 @@ const winter_after_moult = """
       mitten.
     + Ines, distinguishing marks. Rocks back on one heel when there's a beak in
       the mitten.
+    + Ines, at roost. Holds your eye a beat too long for no reason but the cold.
     + Kofi, at roost. Puffs out his cheeks for no reason but the cold.
+    + Kofi, display posture. Signs with a lot of elbow when telling the truth.
   """
 
 test "Bea moults after the guide is shown, and only once if you come back" with scenarios {
@@ -210,13 +213,14 @@ test "Bea moults after the guide is shown, and only once if you come back" with 
       You get the seat over the heater.
       Heater nights: Ines 0, Kofi 0, Bea 0, You 1.
 
-      A FIELD GUIDE TO THE BUS STOP (7 of 12 habits)
+      A FIELD GUIDE TO THE BUS STOP (9 of 12 habits)
         + Ines, winter plumage. Raises her eyebrows early when holding nothing.
         + Ines, display posture. Straightens her scarf when telling the truth.
-        ? Ines holds your eye a beat too long. In pencil: 0 bluffs and 2 truths.
+        + Ines, at roost. Holds your eye a beat too long for no reason but the cold.
         + Ines, distinguishing marks. Rocks back on one heel when there's a beak in
           the mitten.
         + Kofi, at roost. Puffs out his cheeks for no reason but the cold.
+        + Kofi, display posture. Signs with a lot of elbow when telling the truth.
         + Kofi, winter plumage. Glances up the road for the bus when holding
           nothing.
         + Kofi, distinguishing marks. Pulls his hat down when there's a claw in the
@@ -354,6 +358,36 @@ test "on a full disk, a look still works, but a move's result isn't shown" with 
 // seed 54, as the second night begins, and Ines and Kofi each have three in ink.
 const older_save: [u8] = embed "../test/before_elimination.sav"
 
+const older_guide = """
+  A FIELD GUIDE TO THE BUS STOP (6 of 12 habits)
+    + Ines, winter plumage. Raises her eyebrows early when holding nothing.
+    + Ines, display posture. Straightens her scarf when telling the truth.
+    ? Ines holds your eye a beat too long. In pencil: 0 bluffs and 2 truths.
+    + Ines, distinguishing marks. Rocks back on one heel when there's a beak in
+      the mitten.
+    + Kofi, at roost. Puffs out his cheeks for no reason but the cold.
+    + Kofi, winter plumage. Glances up the road for the bus when holding
+      nothing.
+    + Kofi, distinguishing marks. Pulls his hat down when there's a claw in the
+      mitten.
+  """
+
+const older_winter = """
+  Heater nights: Ines 0, Kofi 0, Bea 0, You 1.
+  Times read: Ines 1, Kofi 0, Bea 0.
+  LIFE LIST (7 of 75)
+    + Ines, winter plumage. Raises her eyebrows early when holding nothing.
+    + Kofi, winter plumage. Glances up the road for the bus when holding
+      nothing.
+    - Bea, winter plumage. Peers over her glasses when holding nothing.
+    + Ines, display posture. Straightens her scarf when telling the truth.
+    + Kofi, distinguishing marks. Pulls his hat down when there's a claw in the
+      mitten.
+    + Ines, distinguishing marks. Rocks back on one heel when there's a beak in
+      the mitten.
+    + Kofi, at roost. Puffs out his cheeks for no reason but the cold.
+  """
+
 test "an older save opens at the same place, with the same guide" with scenarios {
   question = "You hold beak, claw, flat. Mitten off? (off, or Enter to let it go)"
   with_game(() => {
@@ -368,14 +402,32 @@ test "an older save opens at the same place, with the same guide" with scenarios
         ~ Kofi puffs out his cheeks. (Guide: for no reason but the cold.)
       {question}
 
-      {guide_after_moult}
+      {older_guide}
 
       {question}
 
-      {winter_after_moult}
+      {older_winter}
 
       {question}
       {goodbye}
+      """)
+  })
+}
+
+test "an older save gets a friend's fourth habit when their mitten next comes off" with scenarios {
+  with_game(() => {
+    write_file("old.sav", older_save)
+    kofis_line = run_command("--save old.sav", input: "off\n").stdout
+    expect kofis_line.count("By elimination") == 1 and kofis_line.contains("""
+      Kofi seems as surprised as anyone.
+        + By elimination: Kofi, display posture. Signs with a lot of elbow when
+          telling the truth.
+      """)
+    expect not run_command("--save old.sav", input: "off\n1\n").stdout.contains("By elimination")
+    expect run_command("--save old.sav", input: "off\n").stdout.contains("""
+      Ines inspects her own hand as though it belonged to a client.
+        + By elimination: Ines, at roost. Holds your eye a beat too long for no
+          reason but the cold.
       """)
   })
 }

@@ -17,6 +17,7 @@ data Sighting { gesture: Gesture, was_bluff: Bool, was_borne_out: Bool, was_your
 pub type Referee {
   habits: List<Habit>,
   sightings: List<Sighting> = [],
+  worked_out: List<Gesture> = [],
   heater_winners: List<Seat> = [],
   friends_read: List<Seat> = [],
   ever_inked: List<Text> = [],
@@ -159,7 +160,22 @@ pub fn Referee.settle(edit self, play: Play, printed: Str) -> Text {
   }
 
   for gesture in play.gestures { screen.add(@observe(gesture, play, line.word.handshape)) }
-  screen
+  screen + @work_out(signer)
+}
+
+// Inks in the signer's fourth gesture as the kind that's left, and returns any news of it.
+fn Referee.work_out(edit self, signer: Seat) -> Text {
+  theirs = Gesture.all.filter(gesture => gesture.owner == signer)
+  known = theirs.filter(gesture => @is_inked(gesture)).map(gesture => @meaning(gesture))
+  if known.size != 3 { return "" }
+  fourth = theirs.first_where(gesture => not @is_inked(gesture)) else panic("a friend has four")
+  plain: [Meaning; 3] = [:holding_nothing, :telling_truth, :just_cold]
+  meaning = plain.first_where(kind => not known.has(kind)) else return ""
+  expect meaning == @meaning(fourth)
+
+  @worked_out.push(fourth)
+  if not @ever_inked.has(@entry(fourth)) { @ever_inked.push(@entry(fourth)) }
+  "+ By elimination: {@entry(fourth)} "
 }
 
 fn remarks_by(seat: Seat, role: Role) -> List<Text> {
@@ -217,6 +233,7 @@ fn Referee.meaning(self, gesture: Gesture) -> Meaning {
 
 fn Referee.is_inked(self, gesture: Gesture) -> Bool {
   if gesture.owner == :you { return false }
+  if @worked_out.has(gesture) { return true }
   all = @sightings_of(gesture)
   if @meaning(gesture) is :just_cold {
     return all.any(seen => seen.was_bluff) and all.any(seen => not seen.was_bluff)
@@ -242,7 +259,10 @@ fn Referee.entry(self, gesture: Gesture) -> Text {
 }
 
 pub fn Referee.field_guide(self) -> Text {
-  seen = Gesture.all.filter(each => each.owner != :you and not @sightings_of(each).is_empty())
+  seen = Gesture.all.filter(each => {
+    each.owner != :you and (@is_inked(each) or not @sightings_of(each).is_empty())
+  })
+
   var screen = "A FIELD GUIDE TO THE BUS STOP ({seen.count(each => @is_inked(each))} of 12 habits) "
   if seen.is_empty() { screen.add("Blank so far. It fills up as mittens come off.") }
   for gesture in seen {
@@ -307,6 +327,7 @@ fn Referee.moult(edit self, dealt: [Habit]) -> Text {
     expect [0, 1, 2, 3].count(at => plumages[at] != described(before[at].meaning).0) >= 2
     @friends_read.retain(each => each != friend)
     @sightings.retain(seen => seen.gesture.owner != friend or seen.gesture == :eyebrows)
+    @worked_out.retain(gesture => gesture.owner != friend or gesture == :eyebrows)
     news.add("{names[Int(friend)]} has noticed you watching, and will have new habits tomorrow. ")
   }
 

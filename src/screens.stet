@@ -1,7 +1,7 @@
 // What the player is shown as a night goes by.
 import ./banter { Role }
 import ./cards { Seat, Slot, Tally }
-import ./fieldwork { Fieldwork }
+import ./fieldwork { Fieldwork, NewEntries }
 import ./friends
 import ./guide { Guide }
 import ./habits { Gesture }
@@ -122,6 +122,16 @@ fn show_remark(edit page: Page, signer: Seat, accuser: Seat, was_bluff: Bool, tu
 
   friend = friends.friend_at(speaker) else panic("you can't accuse yourself")
   page.say(banter.remark(friend, role, turn))
+}
+
+pub fn show_new_entries(edit page: Page, entries: NewEntries) {
+  for habit in entries.borne_out {
+    page.item("  + ", "New in your field guide: {guide.entry(habit)}")
+  }
+
+  if entries.by_elimination is some(habit) {
+    page.item("  + ", "By elimination: {guide.entry(habit)}")
+  }
 }
 
 // Retells the joke so far. A star marks each line that has a wrong word.
