@@ -60,7 +60,10 @@ pub fn Fieldwork.observe(edit self, seen: Sighting) -> NewEntries {
 fn Fieldwork.last_habit(self, seen: Sighting) -> Habit? {
   left = @habits.filter(habit => habit.gesture.owner == seen.signer and not @guide.inked.has(habit))
   [last] = left else return none
-  if last.meaning is :making(_) { none } else { last }
+  if last.meaning is not :making(_) { return last }
+
+  // The entry names the handshape in the mitten, which on a false alarm would be the wrong one.
+  if seen.gestures.has(last.gesture) and last.meaning.is_true_of(seen.secret) { last } else { none }
 }
 
 // Whether the habits are as they were, and the ink and the life list have only been added to.

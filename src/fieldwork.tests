@@ -1,5 +1,6 @@
 import ./habits { Meaning }
 import ./page { Page }
+import ./words { Handshape }
 
 const bluff = Secret { hand: [:flat, :fist, :claw], card: :fist, needed: :beak }
 const truth = Secret { hand: [:beak, :fist, :claw], card: :beak, needed: :beak }
@@ -102,6 +103,25 @@ test "a fourth habit that needs no handshape is inked in unseen, and only once" 
     expect work.observe(Sighting { signer, gestures: [last.gesture], secret, is_your_demand: true })
       == nothing_new
   }
+}
+
+test "the handshape tell waits for one sighting, and a false alarm stays in pencil" (seed: Int) {
+  signer = each(cards.friend_seats)
+  (before, last) = all_but(seed, signer, :making(:beak))
+  :making(telltale) = last.meaning else panic("that's another kind")
+  var work = copy before
+  for card in Handshape.all {
+    secret = Secret { hand: [card; 3], card, needed: :beak }
+    gestures = if card == telltale { List<Gesture>() } else { [last.gesture] }
+    for is_your_demand in [true, false] {
+      expect work.observe(Sighting { signer, gestures, secret, is_your_demand }) == nothing_new
+    }
+  }
+
+  expect work.entries().count(entry => entry.starts_with("  ? ")) == 1
+  secret = Secret { hand: [telltale; 3], card: telltale, needed: :beak }
+  expect work.observe(Sighting { signer, gestures: [last.gesture], secret, is_your_demand: false })
+    == NewEntries { borne_out: [], by_elimination: last }
 }
 
 test "a fourth habit that's borne out is inked in the usual way" (seed: Int) {

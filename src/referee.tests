@@ -160,19 +160,24 @@ pub fn Referee.settle(edit self, play: Play, printed: Str) -> Text {
   }
 
   for gesture in play.gestures { screen.add(@observe(gesture, play, line.word.handshape)) }
-  screen + @work_out(signer)
+  screen + @work_out(signer, play)
 }
 
 // Inks in the signer's fourth gesture as the kind that's left, and returns any news of it.
-fn Referee.work_out(edit self, signer: Seat) -> Text {
+fn Referee.work_out(edit self, signer: Seat, play: Play) -> Text {
   theirs = Gesture.all.filter(gesture => gesture.owner == signer)
   known = theirs.filter(gesture => @is_inked(gesture)).map(gesture => @meaning(gesture))
   if known.size != 3 { return "" }
   fourth = theirs.first_where(gesture => not @is_inked(gesture)) else panic("a friend has four")
   plain: [Meaning; 3] = [:holding_nothing, :telling_truth, :just_cold]
-  meaning = plain.first_where(kind => not known.has(kind)) else return ""
-  expect meaning == @meaning(fourth)
+  meaning = plain.first_where(kind => not known.has(kind)) else Meaning.making(play.card)
 
+  // The handshape tell waits to be seen, and a false alarm can't put an untruth in ink.
+  if meaning is :making(_) and (not play.gestures.has(fourth) or meaning != @meaning(fourth)) {
+    return ""
+  }
+
+  expect meaning == @meaning(fourth)
   @worked_out.push(fourth)
   if not @ever_inked.has(@entry(fourth)) { @ever_inked.push(@entry(fourth)) }
   "+ By elimination: {@entry(fourth)} "
