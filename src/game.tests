@@ -290,13 +290,20 @@ test "the life list can be finished" {
   expect game.enter("winter").has("LIFE LIST (75 of 75)")
 }
 
-// The checksums are of what the program printed before it had moults or heater nights.
+// The checksum is of what the program printed before it had moults or heater nights.
 test "until the first moult, a seed plays as it always has" {
   var page = Page.new(), game = Game.new(7, edit page), printed = page.lines
   for _ in 0..8 { printed.append(game.play_night("")) }
   printed.retain(line => not line.starts_with("Heater nights: "))
   expect crc.crc32(0, printed.join("\n")) == 0xc52887ed
-  expect crc.crc32(0, without_guide(printed).join("\n")) == 0x7eb1b86e
+}
+
+// The checksum is of what the program printed before it had elimination.
+test "until a friend is read, elimination changes nothing but the guide" {
+  var page = Page.new(), game = Game.new(7, edit page), printed = page.lines
+  for _ in 0..40 { printed.append(game.play_night("")) }
+  expect printed.any(line => line.starts_with("  + By elimination: "))
+  expect crc.crc32(0, without_guide(printed).join("\n")) == 0x2c257bf6
 }
 
 // Leaves out the guide, its announcements, and its reminders beside the gestures.

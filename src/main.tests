@@ -1,4 +1,5 @@
 // These tests run the real main on a simulated machine.
+import crc
 import server/scenarios {
   CommandResult, becomes_true, read_file, run_command, start_command, write_file,
 }
@@ -351,6 +352,62 @@ test "on a full disk, a look still works, but a move's result isn't shown" with 
 
     expect_refusal(run_command("--save new.sav"), "new.sav")
     expect read_file("new.sav") is none
+  })
+}
+
+// Plays the lines, which are between commas, and returns the entries that were announced as worked
+// out. The checksum is of the whole output that the owner asked for.
+fn worked_out(arguments: Str, lines: Str, checksum: u32) -> List<Text> {
+  run = run_command(arguments, input: "{lines.replace(",", "\n")}\n")
+  expect run.exit_code == 0 and crc.crc32(0, run.stdout) == checksum
+  announcements = run.stdout.replace("\n    ", " ").lines()
+  announcements.filter_map(line => line.strip_prefix("  + By elimination: ").map(rest => "{rest}"))
+}
+
+test "the fourth habit can be Ines's eyebrows, or replace a pencil entry" with scenarios {
+  lines = "off,off,off,1,off,guide,off,off,1,,off,off,1,off,winter,quit"
+  with_game(() => {
+    expect worked_out("--seed 4", lines, 0xaea57e3b) == [
+      "Ines, winter plumage. Raises her eyebrows early when holding nothing.",
+      "Bea, at roost. Shifts her mint to the other cheek for no reason but the cold.",
+    ]
+  })
+}
+
+test "a friend's demand can settle a gesture that's never been seen" with scenarios {
+  lines = "off,off,off,1,off,off,,1,off,off,off,1,,guide,quit"
+  with_game(() => {
+    expect worked_out("--seed 127", lines, 0x8e296552)
+      == ["Ines, display posture. Rocks back on one heel when telling the truth."]
+  })
+}
+
+test "the handshape tell waits for its gesture, even across a save" with scenarios {
+  lines = "off,off,off,1,off,off,,1,,off,guide,quit"
+  with_game(() => {
+    expect worked_out("--seed 623 --save kofi.sav", lines, 0x92c319e6).is_empty()
+    expect worked_out("--save kofi.sav", ",1,,,guide,winter,quit", 0xc129b829) == [
+      "Kofi, distinguishing marks. Signs with a lot of elbow when there's a fist in the mitten.",
+    ]
+  })
+}
+
+test "an entry by elimination is shown by its gesture, and leaves in a moult" with scenarios {
+  lines = "{"off,off,off,1,".repeat(4)}guide,winter,no"
+  with_game(() => {
+    expect worked_out("--seed 3804", lines, 0x190526f1) == [
+      "Kofi, at roost. Glances up the road for the bus for no reason but the cold.",
+      "Bea, display posture. Edges out of the lamplight when telling the truth.",
+    ]
+  })
+}
+
+// On line 10, Kofi has three in ink, and puffs out his cheeks over a claw that isn't their tell.
+test "a false alarm doesn't ink in the wrong handshape" with scenarios {
+  with_game(() => {
+    printed = run_command("--seed 35", input: "off\noff\noff\n1\n".repeat(4)).stdout
+    expect printed.count("\n  + Kofi, ") == 3 and not printed.contains("By elimination: Kofi")
+    expect printed.contains("  ? Kofi puffs out his cheeks. In pencil: 0 bluffs and 1 truth.\n")
   })
 }
 
