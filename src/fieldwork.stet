@@ -36,6 +36,17 @@ pub fn Fieldwork.observe(edit self, seen: Sighting) -> NewEntries {
   spec sighted = old @guide.inked + result.borne_out
   claim @adds_to(old self)
   claim @guide.inked == if result.by_elimination is some(last) { sighted + [last] } else { sighted }
+
+  // The fourth habit is worked out just when it can be, and nothing else goes in unless it was
+  // seen.
+  claim every habit in @habits {
+    (result.by_elimination == habit) == @is_left_over(habit, sighted, seen)
+  }
+
+  claim every habit in result.borne_out {
+    seen.gestures.has(habit.gesture) and habit.meaning.is_true_of(seen.secret)
+  }
+
   claim every seat: Seat {
     @reads[Int(seat)] == old @reads[Int(seat)] + if (old self).is_read(seat, seen) { 1 } else { 0 }
   }
@@ -64,6 +75,18 @@ fn Fieldwork.last_habit(self, seen: Sighting) -> Habit? {
 
   // The entry names the handshape in the mitten, which on a false alarm would be the wrong one.
   if seen.gestures.has(last.gesture) and last.meaning.is_true_of(seen.secret) { last } else { none }
+}
+
+// Whether this is the signer's only habit that's missing from `ink`, and any handshape that it
+// names has just been seen with its gesture.
+spec fn Fieldwork.is_left_over(self, habit: Habit, ink: [Habit], seen: Sighting) -> Bool {
+  habit.gesture.owner == seen.signer
+    and (every other in @habits {
+      if other.gesture.owner == seen.signer { ink.has(other) == (other != habit) }
+    })
+    and if habit.meaning is :making(handshape) {
+      seen.gestures.has(habit.gesture) and seen.secret.card == handshape
+    }
 }
 
 // Whether the habits are as they were, and the ink and the life list have only been added to.
