@@ -36,6 +36,10 @@ gets the seat over the heater. Then you can meet again tomorrow. The tells that 
 your field guide, and your friends keep notes on you too. `guide`, `winter`, `joke`, `signs`,
 `help` and `quit` work at any time.
 
+When a friend's mitten comes off and three of their four habits are in ink, the guide inks in the
+fourth by elimination, though a handshape tell waits until a mitten comes off with both its gesture
+and its handshape.
+
 ## Moulting
 
 You *read* a friend when your own demand catches their bluff while they make a gesture that was
@@ -87,6 +91,10 @@ calls for each line that you type. src/turns.stet defines their terms.
   meaning, and each friend has one habit of each kind.
 - **Whatever the guide has in ink is true of that friend now.** It's also on the life list, which
   has each entry once, and is only ever added to, at its end.
+- **The fourth habit is inked in by elimination** just when its friend's mitten comes off and the
+  usual inking leaves it as their only one that isn't in ink. A handshape tell also needs its
+  gesture and its handshape on that line. Any other new entry's gesture was made on that line, and
+  what it says was true of the sign.
 - **A read is counted** just when your own demand catches a friend's bluff while they make a gesture
   that was already inked in, and once for that line.
 - **Just the friends with three or more reads moult,** when a night ends. Their reads return to 0,
@@ -119,14 +127,15 @@ that deals for ever, and they take the random number library on trust.
   as it was first shown.
 - **The save file:** that a kill, a power cut or a failing disk leaves it just before or just after
   a move, that two runs never share it, that a damaged one is refused and left alone, and that it's
-  still small after 30,000 commands.
-- That until the first moult, seeds play as they did before there were moults, and that the life
-  list can be finished.
+  still small after 30,000 commands. One that was made before elimination opens at the same place,
+  with the same guide.
+- That until the first moult, seeds play as they did before there were moults, apart from entries by
+  elimination, and that the life list can be finished.
 - **Reading commands:** that a slip of one key does what was meant or nothing, unless it's another
   card's number, and that no word but a card's name makes a move unless `help` offers it.
 - That main prints just what one game says.
-- **What the tells mean and how often they show,** and when a habit is inked in. A bot that reads
-  the guide wins at least 30 more of 200 nights than one that only counts cards.
+- **What the tells mean and how often they show,** and how many sightings it takes to ink one in. A
+  bot that reads the guide wins at least 30 more of 200 nights than one that only counts cards.
 - **How the friends judge:** counting cards, bait, reputations, growing suspicion, knowing what
   their later lines need, and which card they spare for a bluff.
 - That the deal is fair, that habits and the first joke vary, and that the jokes and the punchline

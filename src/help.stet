@@ -45,7 +45,7 @@ pub fn show_help(edit page: Page) {
   page.say("""
     There are four each of beak, flat, fist and claw, and everyone holds three cards. So the more of a handshape you hold, the likelier it is that a friend who claims it is bluffing. Your friends count cards too.
 
-    Watch what they do as they sign (~). Each has three tells, which are usually right, and one habit that means nothing. Catch a tell in the act with your own demand, or see it twice on someone else's, and it's inked into your guide.
+    Watch what they do as they sign (~). Each has three tells, which are usually right, and one habit that means nothing. Catch a tell in the act with your own demand, or see it twice on someone else's, and it's inked into your guide. Once three of a friend's habits are in ink, the guide works out the fourth as their mitten comes off, though a handshape tell waits until it's seen with its handshape.
 
     You read a friend when your own demand catches their bluff while they make a gesture that's already in ink. A friend with three reads moults when the night ends: their habits are dealt afresh, and their entries leave your guide. Only Ines can't help her eyebrows.
 

@@ -9,3 +9,9 @@ test "the dictionary lists every word under its real motion and handshape" {
     expect row.trim_prefix(word.motion()).words().list()[Int(word.handshape)] == word.name
   }
 }
+
+test "the help mentions elimination" {
+  var page = Page.new()
+  show_help(edit page)
+  expect page.lines.join(" ").contains("the guide works out the fourth")
+}
