@@ -87,14 +87,16 @@ calls for each line that you type. src/turns.stet defines their terms.
   that you named, and only if you hold it. A played card changes places with one that's drawn blind
   from the pile, and no other card moves.
 - **The code that picks a friend's tells is given their real hand,** the card in their mitten and
-  their present habits. That the tells follow from those is only tested. Each gesture has one
-  meaning, and each friend has one habit of each kind.
-- **Whatever the guide has in ink is true of that friend now.** It's also on the life list, which
-  has each entry once, and is only ever added to, at its end.
-- **The fourth habit is inked in by elimination** just when its friend's mitten comes off and the
-  usual inking leaves it as their only one that isn't in ink. A handshape tell also needs its
-  gesture and its handshape on that line. Any other new entry's gesture was made on that line, and
-  what it says was true of the sign.
+  their present habits. That the tells follow from those is only tested.
+- **Each gesture has one meaning,** and each friend has one habit of each kind. The code that tells
+  one kind from another, here and in a moult, is only tested.
+- **Whatever the guide has in ink is a habit that the friend has now.** It's also on the life list,
+  which has each entry once, and is only ever added to, at its end.
+- **The fourth habit is inked in by elimination** just when a friend's mitten comes off and their
+  other three are in ink, counting any from that line. A handshape tell also needs its gesture and
+  its handshape on that line.
+- **Any other habit is only inked in on a line where its gesture was made.** The friend's cards must
+  also bear it out, but judging that is only tested.
 - **A read is counted** just when your own demand catches a friend's bluff while they make a gesture
   that was already inked in, and once for that line.
 - **Just the friends with three or more reads moult,** when a night ends. Their reads return to 0,
@@ -102,19 +104,21 @@ calls for each line that you type. src/turns.stet defines their terms.
   Ines's eyebrows, and the other friends' habits, entries and reads, stay as they were. Nothing else
   changes a habit or removes ink. Apart from moults, the guide only changes when a friend's mitten
   comes off.
-- **Memories last for the sitting,** even through a moult. It starts with no reputations and nothing
-  inked in. When a mitten comes off, the reputation of each gesture that came with it moves one step
-  toward bluff or truth, up to a limit. At no other time do the friends' memories change.
+- **Your friends' memories last for the sitting,** even through a moult. They keep a reputation for
+  each gesture. When a mitten comes off with that gesture, it moves one step toward bluff or truth,
+  up to a limit, and nothing else changes it. A sitting starts with no reputations and no ink.
 - **The joke is finished.** Unless you quit, a night goes on to the punchline. The retelling has a
   word for each line: the real one if it was exposed, and otherwise the one that was claimed.
 - **Only a move changes the game.** A command that isn't understood, only shows something, answers
   another question or names a card that you can't play changes nothing.
-- **The save comes first.** With `--save`, a move's result isn't printed until the call that writes
-  the save has succeeded. What that call leaves on the disk is only tested.
+- **The save comes first.** With `--save`, the code that prints a move's result waits until the save
+  has been written. That every move goes through that code, and that the file then holds that move,
+  are only tested.
 
 Apart from that last one, the proofs start once a typed line has been read as a command, and stop
-before anything is printed. They cover calls that return, so they don't rule out a crash, or a moult
-that deals for ever, and they take the random number library on trust.
+before anything is printed or saved. So it's only tested that your guide, your life list and the
+rest come back from a save. The proofs don't rule out a crash, or a moult that never finishes, and
+they take the random number library on trust.
 
 ## What's only tested
 
