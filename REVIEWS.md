@@ -32,3 +32,38 @@ Each of these is as NOTES.md or `help` describes it, so I don't count it as a bu
 3. **Moves are saved even when their results can't be printed.** With output sent to `/dev/full`,
    `off`, `off`, `1` moved a save from line 2 to line 5, unseen and for good. The game only
    complained at the end, with 101.
+
+## 2027-01-06, at 54d7a38: no bug found
+
+This review looked where the one above didn't. Its three choices for the owner are still open.
+
+### What I tried
+- **A real terminal.** Ctrl-C, Ctrl-D, either of them in mid-line, arrow keys, line editing, a
+  hang-up and a stopped run. Also slow pipes, Unicode spaces and digits, and odd options.
+- **Signals and disk errors.** 450 interrupts, hang-ups and terminations during play, and 267 errors
+  injected into the system calls that open a save and write a move. Each left the save just before
+  or just after a move, and no result was shown unless it was saved.
+- **Permissions.** A read-only or write-only save, and a read-only or unreadable folder, were
+  refused with 2, and the save was left alone. A private save stays private after a move.
+- **Several saves and runs.** In 300 races of six runs to make one save, just one won each time.
+  Nine saves with similar names were played at once in one folder. During a run, I renamed a save,
+  moved its folder, and pointed its link at another save. Nothing was written over.
+- **Older saves, played on.** 400 saves from two earlier versions opened the same, and then got
+  their fourth habits when the ticket says, apart from the false alarms of choice 1 above.
+- **Whether the tells are worth learning,** moults included. Over 4,000 nights each, a bot that
+  reads the guide won or shared the heater on 52%, one that only counts cards on 24%, and one that
+  never demands on 16%. Each kind of inked tell was right at least 80% of the time.
+- **Size.** Over 1,500 nights, with a full life list, the save never passed 2,357 bytes.
+- **Not tried:** a real power cut, or a network file system.
+
+### For the owner to decide
+None of these loses a move or breaks a stated rule, so I don't count them as bugs.
+
+1. **Each joke always gives you the same four lines.** The four jokes and the four seats both move
+   on once a night, so they stay in step for the whole sitting. In 100 nights of `--seed 11`, your
+   punchline was The Quiet Tenant's all 25 times, and you never got one of the other three.
+2. **A hard link to a save is left behind.** After `ln a.sav b.sav` and a move with `--save a.sav`,
+   b.sav still opens before that move, as a copy would. NOTES.md only speaks of symbolic links.
+3. **Two refusals give the wrong reason.** `--save stop.sav/`, where stop.sav is a save that nobody
+   is using, says "another run is using it". If the folder that a linked save is in is moved during
+   a run, the next move says "access is denied". Both exit with 2 and leave the save alone.
