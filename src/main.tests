@@ -488,3 +488,14 @@ test "an older save gets a friend's fourth habit when their mitten next comes of
       """)
   })
 }
+
+const night_of_demands = "off\noff\noff\n1\n".repeat(4)
+
+test "one no too many only brings the question again" with scenarios {
+  (stray, arguments) = (each("n", "no", "pass"), each("--seed 11", "--seed 11 --save stop.sav"))
+  with_game(() => {
+    run = run_command(arguments, input: "{night_of_demands}{stray}\nwinter\n")
+    expect run.stdout.contains("LIFE LIST (9 of 75)")
+    expect run == run_command("--seed 11", input: "{night_of_demands}\nwinter\n")
+  })
+}
