@@ -117,3 +117,9 @@ test "a typo does what was meant or nothing, unless it's another card's number" 
 
   expect harmful == []
 }
+
+test "no line but quit is read as quit" (other: Text) {
+  for line in known_lines().flat_map(known => typos_of(known) + [known]) + [other] {
+    expect (parse(line) == :quit) == (line.trim().lower_ascii() == "quit")
+  }
+}

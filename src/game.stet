@@ -97,6 +97,9 @@ pub fn Game.respond(edit self, command: Command, edit page: Page) {
   // A typo, or a look at something, changes nothing.
   claim if command is :unknown | :show(_) { identical(self, old self) }
 
+  // Whatever the question, only quit ends the sitting.
+  claim @is_over() == (command is :quit or (old self).is_over())
+
   // A move settles one line, with the card that was put down and the accuser whose turn it was.
   // Apart from going home and starting the next night, no other command changes anything.
   spec before = old self
