@@ -32,9 +32,9 @@ warmth to whoever was right. With `--seed 11`, after Enter, Enter, Enter and `1`
         when holding nothing.
 
 After sixteen lines the joke is retold with every exposed wrong word left in, and the warmest player
-gets the seat over the heater. Then you can meet again tomorrow. The tells that you catch collect in
-your field guide, and your friends keep notes on you too. `guide`, `winter`, `joke`, `signs`,
-`help` and `quit` work at any time.
+gets the seat over the heater. Then type `yes` to meet again tomorrow, or `quit` to walk home. The
+tells that you catch collect in your field guide, and your friends keep notes on you too. `guide`,
+`winter`, `joke`, `signs`, `help` and `quit` work at any time.
 
 When a friend's mitten comes off and three of their four habits are in ink, the guide inks in the
 fourth by elimination, though a handshape tell waits until a mitten comes off with both its gesture
@@ -109,6 +109,7 @@ calls for each line that you type. src/turns.stet defines their terms.
   up to a limit, and nothing else changes it. A sitting starts with no reputations and no ink.
 - **The joke is finished.** Unless you quit, a night goes on to the punchline. The retelling has a
   word for each line: the real one if it was exposed, and otherwise the one that was claimed.
+- **Only `quit` ends the sitting.** No other command does, whatever the question.
 - **Only a move changes the game.** A command that isn't understood, only shows something, answers
   another question or names a card that you can't play changes nothing.
 - **The save comes first.** With `--save`, the code that prints a move's result waits until the save
@@ -136,8 +137,9 @@ they take the random number library on trust.
 - That until the first moult, seeds play as they did before there were moults, apart from entries by
   elimination, and that the life list can be finished.
 - **Reading commands:** that a slip of one key does what was meant or nothing, unless it's another
-  card's number, and that no word but a card's name makes a move unless `help` offers it.
-- That main prints just what one game says.
+  card's number, that no other line is read as `quit`, and that no word but a card's name makes a
+  move unless `help` offers it.
+- That main prints just what one game says, and plays on until `quit` or the end of the input.
 - **What the tells mean and how often they show,** and how many sightings it takes to ink one in. A
   bot that reads the guide wins at least 30 more of 200 nights than one that only counts cards.
 - **How the friends judge:** counting cards, bait, reputations, growing suspicion, knowing what

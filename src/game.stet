@@ -106,7 +106,7 @@ pub fn Game.respond(edit self, command: Command, edit page: Page) {
   spec is_next_night = before.phase is :another_night and command is :yes
   claim if before.slot_played_by(command) is some(slot) {
     is_settled(before.night, slot, before.accuser_after(command), @night)
-  } else if before.is_left_by(command) {
+  } else if command is :quit {
     identical(self, Game { ..before, phase: :gone_home })
   } else if is_next_night {
     is_fresh(@night)
@@ -173,7 +173,7 @@ fn Game.move_for(self, command: Command) -> Move? {
   proved require @is_in_step()
 
   match (@phase, command) {
-    (_, :quit) | (:another_night, :no) => :go_home
+    (_, :quit) => :go_home
     (:another_night, :yes) => :next_night
     (:your_card, :play(card, manner)) =>
       :play(Sign { slot: try @slot_of(card), gestures: [manner] })
@@ -213,7 +213,7 @@ fn Game.explain(self, command: Command, edit page: Page) {
     }
     (:your_card, :play(_, _)) =>
       page.say("You don't hold the card for that. Choose one that you do.")
-    (_, :blank) => {}
+    (_, :blank) | (:another_night, :no) => {}
     else => page.say("Three blank looks. (Type help for the commands.)")
   }
 }

@@ -158,6 +158,7 @@ const promises: List<(Text, Text)> = [
   ("Demand the mitten off", "You demand the mitten off."),
   ("Let it go", "The mitten stays on."),
   ("Meet again tomorrow", "=== Night 2"),
+  ("Only brings the question again", "Same stop tomorrow?"),
   ("Your field guide", "A FIELD GUIDE"),
   ("Heater nights", "Times read: Ines 0, Kofi 0, Bea 0. LIFE LIST"),
   ("The joke so far", "THE LANDLORD'S WILL"),
@@ -290,18 +291,23 @@ test "the life list can be finished" {
   expect game.enter("winter").has("LIFE LIST (75 of 75)")
 }
 
+// What seed 7 prints if you let every line go, with the question that earlier versions asked.
+fn as_earlier_versions(nights: Int) -> List<Text> {
+  var page = Page.new(), game = Game.new(7, edit page), printed = page.lines
+  for _ in 0..nights { printed.append(game.play_night("")) }
+  printed.map(line => line.replace("(yes, or quit to walk home)", "(yes or no)"))
+}
+
 // The checksum is of what the program printed before it had moults or heater nights.
 test "until the first moult, a seed plays as it always has" {
-  var page = Page.new(), game = Game.new(7, edit page), printed = page.lines
-  for _ in 0..8 { printed.append(game.play_night("")) }
+  var printed = as_earlier_versions(8)
   printed.retain(line => not line.starts_with("Heater nights: "))
   expect crc.crc32(0, printed.join("\n")) == 0xc52887ed
 }
 
 // The checksum is of what the program printed before it had elimination.
 test "until a friend is read, elimination changes nothing but the guide" {
-  var page = Page.new(), game = Game.new(7, edit page), printed = page.lines
-  for _ in 0..40 { printed.append(game.play_night("")) }
+  printed = as_earlier_versions(40)
   expect printed.any(line => line.starts_with("  + By elimination: "))
   expect crc.crc32(0, without_guide(printed).join("\n")) == 0x2c257bf6
 }

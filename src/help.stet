@@ -31,7 +31,7 @@ pub fn show_help(edit page: Page) {
   page.item("  Enter       ", "Let it go. Another friend may still demand it. Also no, n or pass.")
   page.say("After the joke:")
   page.item("  yes         ", "Meet again tomorrow, with your guide. Also y.")
-  page.item("  no          ", "Walk home. Also n or pass.")
+  page.item("  Enter       ", "Only brings the question again. Also no, n or pass.")
   page.say("At any time:")
   page.item("  guide       ", "Your field guide to your friends' habits.")
   page.item(

@@ -8,15 +8,18 @@ fn with_game(scene: fn()) { scenarios.run(main, autostart: false, scene) }
 
 // On the first night, the player has every fourth line.
 const whole_night = "off\n\n\n1\n".repeat(4)
+const night_of_demands = "off\noff\noff\n1\n".repeat(4)
 
 test "a night is played to the end, and the same seed replays it" with scenarios {
   with_game(() => {
-    run = run_command("--seed 1", input: "{whole_night}no\n")
+    run = run_command("--seed 1", input: "{whole_night}quit\n")
     expect run.exit_code == 0 and run.stderr == ""
     expect run.stdout.contains("THE PUNCHLINE, for 16 warmth")
-    expect run.stdout.ends_with("(yes or no)\nThe goodbyes take another forty minutes.\n")
-    expect run_command("--seed 1", input: "{whole_night}no\n") == run
-    expect run_command("--seed 2", input: "{whole_night}no\n") != run
+    expect run.stdout.ends_with(
+      "(yes, or quit to walk home)\nThe goodbyes take another forty minutes.\n"
+    )
+    expect run_command("--seed 1", input: "{whole_night}quit\n") == run
+    expect run_command("--seed 2", input: "{whole_night}quit\n") != run
   })
 }
 
@@ -207,8 +210,7 @@ const winter_after_moult = """
 
 test "Bea moults after the guide is shown, and only once if you come back" with scenarios {
   with_game(() => {
-    night = "off\noff\noff\n1\n".repeat(4)
-    first = run_command("--seed 54 --save bea.sav", input: "{night}guide\nwinter\nno\n")
+    first = run_command("--seed 54 --save bea.sav", input: "{night_of_demands}guide\nwinter\nno\n")
     expect first.exit_code == 0 and first.stdout.ends_with("""
       Warmth: Ines 38, Kofi 30, Bea -22, You 74.
       You get the seat over the heater.
@@ -230,30 +232,32 @@ test "Bea moults after the guide is shown, and only once if you come back" with 
         ? Bea edges out of the lamplight. In pencil: 4 bluffs and 0 truths.
 
       Bea has noticed you watching, and will have new habits tomorrow.
-      Same stop tomorrow? (yes or no)
+      Same stop tomorrow? (yes, or quit to walk home)
 
       {guide_after_moult}
 
-      Same stop tomorrow? (yes or no)
+      Same stop tomorrow? (yes, or quit to walk home)
 
       {winter_after_moult}
 
-      Same stop tomorrow? (yes or no)
+      Same stop tomorrow? (yes, or quit to walk home)
+      Same stop tomorrow? (yes, or quit to walk home)
       {goodbye}
 
       """)
     expect run_command("--save bea.sav", input: "winter\nguide\nno\n") == printing("""
       Back at the stop. Night 1: The Interpreter.
 
-      Same stop tomorrow? (yes or no)
+      Same stop tomorrow? (yes, or quit to walk home)
 
       {winter_after_moult}
 
-      Same stop tomorrow? (yes or no)
+      Same stop tomorrow? (yes, or quit to walk home)
 
       {guide_after_moult}
 
-      Same stop tomorrow? (yes or no)
+      Same stop tomorrow? (yes, or quit to walk home)
+      Same stop tomorrow? (yes, or quit to walk home)
       {goodbye}
       """)
   })
@@ -355,12 +359,17 @@ test "on a full disk, a look still works, but a move's result isn't shown" with 
   })
 }
 
-// Plays the lines, which are between commas, and returns the entries that were announced as worked
-// out. The checksum is of the whole output that the owner asked for.
-fn worked_out(arguments: Str, lines: Str, checksum: u32) -> List<Text> {
+// Plays the lines, which are between commas, and returns what's printed. The checksum is of the
+// whole output that the owner asked for.
+fn transcript(arguments: Str, lines: Str, checksum: u32) -> Text {
   run = run_command(arguments, input: "{lines.replace(",", "\n")}\n")
   expect run.exit_code == 0 and crc.crc32(0, run.stdout) == checksum
-  announcements = run.stdout.replace("\n    ", " ").lines()
+  run.stdout
+}
+
+// The entries in that transcript that were announced as worked out.
+fn worked_out(arguments: Str, lines: Str, checksum: u32) -> List<Text> {
+  announcements = transcript(arguments, lines, checksum).replace("\n    ", " ").lines()
   announcements.filter_map(line => line.strip_prefix("  + By elimination: ").map(rest => "{rest}"))
 }
 
@@ -395,7 +404,7 @@ test "the handshape tell waits for its gesture, even across a save" with scenari
 test "an entry by elimination is shown by its gesture, and leaves in a moult" with scenarios {
   lines = "{"off,off,off,1,".repeat(4)}guide,winter,no"
   with_game(() => {
-    expect worked_out("--seed 3804", lines, 0x190526f1) == [
+    expect worked_out("--seed 3804", lines, 0xacf25cbb) == [
       "Kofi, at roost. Glances up the road for the bus for no reason but the cold.",
       "Bea, display posture. Edges out of the lamplight when telling the truth.",
     ]
@@ -405,7 +414,7 @@ test "an entry by elimination is shown by its gesture, and leaves in a moult" wi
 // On line 10, Kofi has three in ink, and puffs out his cheeks over a claw that isn't their tell.
 test "a false alarm doesn't ink in the wrong handshape" with scenarios {
   with_game(() => {
-    printed = run_command("--seed 35", input: "off\noff\noff\n1\n".repeat(4)).stdout
+    printed = run_command("--seed 35", input: night_of_demands).stdout
     expect printed.count("\n  + Kofi, ") == 3 and not printed.contains("By elimination: Kofi")
     expect printed.contains("  ? Kofi puffs out his cheeks. In pencil: 0 bluffs and 1 truth.\n")
   })
@@ -489,13 +498,20 @@ test "an older save gets a friend's fourth habit when their mitten next comes of
   })
 }
 
-const night_of_demands = "off\noff\noff\n1\n".repeat(4)
-
 test "one no too many only brings the question again" with scenarios {
   (stray, arguments) = (each("n", "no", "pass"), each("--seed 11", "--seed 11 --save stop.sav"))
   with_game(() => {
     run = run_command(arguments, input: "{night_of_demands}{stray}\nwinter\n")
     expect run.stdout.contains("LIFE LIST (9 of 75)")
     expect run == run_command("--seed 11", input: "{night_of_demands}\nwinter\n")
+  })
+}
+
+test "no, n and pass wait after the joke, and still let a friend's line go" with scenarios {
+  lines = "{"off,off,off,1,".repeat(4)}n,no,pass,winter,yes,n,no,1,pass,quit"
+  with_game(() => {
+    printed = transcript("--seed 11", lines, 0x71019773)
+    expect printed.contains("Same stop tomorrow? (yes, or quit to walk home)\n".repeat(4))
+    expect printed.cut_text("=== Night 2: ").1?.contains("--- Line 5, ") == true
   })
 }

@@ -108,7 +108,7 @@ fn Referee.card_list(self, hand: Hand) -> Text {
 }
 
 pub fn Referee.question(self, hand: Hand) -> Text {
-  if @told.size == 16 { return "Same stop tomorrow? (yes or no)" }
+  if @told.size == 16 { return "Same stop tomorrow? (yes, or quit to walk home)" }
   if @signer() == :you {
     return "Which card goes in the mitten? (1, 2 or 3, and add big to ham it up)"
   }

@@ -182,4 +182,6 @@ fn listed(names: [Str], conjunction: Str) -> Text {
   "{names[..last].join(", ")} {conjunction} {names[last]}"
 }
 
-pub fn ask_for_another(edit page: Page) { page.say("Same stop tomorrow? (yes or no)") }
+pub fn ask_for_another(edit page: Page) {
+  page.say("Same stop tomorrow? (yes, or quit to walk home)")
+}

@@ -35,10 +35,6 @@ spec fn Game.slot_played_by(self, command: Command) -> Slot? {
   }
 }
 
-spec fn Game.is_left_by(self, command: Command) -> Bool {
-  command is :quit or (@phase is :another_night and command is :no)
-}
-
 // Who has the mitten off. You get the first chance.
 spec fn Game.accuser_after(self, command: Command) -> Seat? {
   if @is_your_demand(command) { return Seat.you }
