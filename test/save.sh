@@ -40,3 +40,11 @@ cp stop.sav before.sav
 printed=$(ulimit -f 1; moves 1 | "$PROGRAM" --save stop.sav 2>&1 || echo "exit $?")
 case "$printed" in *stop.sav*"exit 2") ;; *) exit 1 ;; esac
 cmp stop.sav before.sav
+
+# Output that goes to a full disk stops the game, and the save stays at the line that was last seen.
+echo | "$PROGRAM" --seed 11 --save unseen.sav > /dev/null
+status=0
+printf 'off\noff\n1\n' | "$PROGRAM" --save unseen.sav > /dev/full 2> err || status=$?
+"$PROGRAM" --save unseen.sav < /dev/null | grep -q '^--- Line 2, '
+[ "$status" = 101 ]
+grep -q 'output' err
