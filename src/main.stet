@@ -52,6 +52,11 @@ fn open_game(seed: Int?, save: HeldFile?, edit page: Page) -> Game {
 }
 
 fn play(seed: Int?, path: Path?) {
+  // With a save, no command is taken until all that has been printed is known to be written.
+  claim before Game.respond(_, _, _) {
+    path is none or after Console.print(_) returned _ { Stdout.flush returned :done }
+  }
+
   var save = if path is some(named) {
     HeldFile.open(named, saves.max_bytes) catch e { fail refusal(named, e) }
   } else {

@@ -3,6 +3,7 @@ import crc
 import server/scenarios {
   CommandResult, becomes_true, read_file, run_command, start_command, write_file,
 }
+import system { FakeDisk, FakeEnv, FakeLog, FakeStdin }
 
 fn with_game(scene: fn()) { scenarios.run(main, autostart: false, scene) }
 
@@ -514,4 +515,62 @@ test "no, n and pass wait after the joke, and still let a friend's line go" with
     expect printed.contains("Same stop tomorrow? (yes, or quit to walk home)\n".repeat(4))
     expect printed.cut_text("=== Night 2: ").1?.contains("--- Line 5, ") == true
   })
+}
+
+// Output that takes this many lines, and loses the rest. As with the real one, only a flush says
+// so.
+shared type CrampedOutput { room: Int }
+
+CrampedOutput is Console {
+  fn print(edit self, _line: Str) { @room -= 1 }
+  fn line(edit self, _line: LogLine) { panic("the game only prints") }
+}
+
+CrampedOutput is Stdout {
+  fn flush(edit self) -> Stdout.flush {
+    if @room < 0 { :failed(:full) } else { :done }
+  }
+
+  fn write(edit self, _data: [u8]) { panic("the game only prints") }
+  fn write_unbuffered(edit self, _data: [u8], _more_ms: Int) -> Stdout.write_unbuffered {
+    panic("the game only prints")
+  }
+}
+
+// Runs main on this disk, and returns its exit code and what it says on standard error.
+fn run_cramped(arguments: Str, lines: [Str], room: Int) -> (u8, List<Text>) {
+  with Env = FakeEnv { arguments: arguments.words().map(word => "{word}"), trusts_arguments: true },
+      Stdin = FakeStdin.new(lines.map(line => "{line}\n").join("")),
+      Stdout, Console = CrampedOutput { room },
+      Log = FakeLog.new() {
+    (main(), Log.lines)
+  }
+}
+
+test "wherever output is lost, the save goes no further than the command that it answered" (
+  seed: u32,
+  later: List<Typed>,
+  cut: u16,
+) with Fs, Disk, FileInfo, FileControl = FakeDisk.new() {
+  lines = whole_night.lines() + later.map(typed => text_of(typed))
+
+  // For each line that's printed, the save that goes with it. The goodbye keeps the last one.
+  var page = Page.new(), game = Game.new(seed, edit page), saved = List<List<u8>>()
+  saved.grow_to(page.lines.size, saves.encode(game))
+  for line in lines {
+    game.respond(commands.parse(line), edit page)
+    saved.grow_to(page.lines.size, saves.encode(game))
+  }
+
+  saved.push(saves.encode(game))
+  room = each(0, Int(cut) % saved.size, saved.size - 1)
+  (exit_code, errors) = run_cramped("--seed {seed} --save stop.sav", lines, room)
+  expect io.read("stop.sav") == saved[room]
+  expect exit_code == 101 and errors.size == 1 and errors[0].contains("output")
+}
+
+test "without a save, the game reads on when its output is lost"
+    with Fs, Disk, FileInfo, FileControl = FakeDisk.new() {
+  // It's the runtime that turns this 0 into 101.
+  expect run_cramped("--seed 11", whole_night.lines(), 0) == (0, [])
 }
