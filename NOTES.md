@@ -28,6 +28,7 @@
 11. A save file that's refused is left as it was. Without `--save`, no file is touched.
 12. Saves made by earlier versions still open, at the same place, with the same guide.
 13. Short of an error or a signal, only `quit` or the end of the input ends a sitting.
+14. A save is never more than one move ahead of what was printed, and never behind it.
 
 ## Other rules that a player would notice
 - Everyone starts each night with 30 warmth. It can fall below zero, and nobody is knocked out.
@@ -54,7 +55,8 @@
 - `help` lists the other words for each answer. A card can also be played as `play 1` or `big 1`.
 - After the joke, `no`, `n`, `pass` and Enter change nothing, and only bring the question again.
 - The end of the input is the same as `quit`. Input that can't be read, or a bad option, exits with 2.
-- If output can't be written, the game still reads on until it ends, and then exits with 101. A closed pipe ends it at once, with 141.
+- If output can't be written and there's no save, the game still reads on until it ends, and then exits with 101. With a save it stops at once, even if all that was lost is the opening or a look at the guide.
+- A closed pipe ends the game at once, with 141, with or without a save.
 - With `--save`, each move is saved before its result is printed. `quit` and the end of the input aren't saved, so you come back to the question that was waiting.
 - Coming back doesn't repeat the weather before a line, or a night's ending and its moults.
 - An empty file isn't a save. A read-only save is refused at once, but a full disk or a read-only folder is only found at the first move.

@@ -66,7 +66,9 @@ Each move is saved before its result is printed, so leave however you like, but 
 a move that you've seen. Without `--save`, no file is touched.
 
 If FILE isn't a save, is damaged, is in use by another run or can't be written, the game names it on
-standard error, leaves it as it was, and exits with 2.
+standard error, leaves it as it was, and exits with 2. If output can't be written, the game takes no
+more moves, says so on standard error, and exits with 101. The one move whose result was lost stays
+saved.
 
 ## What's proved
 
@@ -115,8 +117,11 @@ calls for each line that you type. src/turns.stet defines their terms.
 - **The save comes first.** With `--save`, the code that prints a move's result waits until the save
   has been written. That every move goes through that code, and that the file then holds that move,
   are only tested.
+- **A saved game doesn't play on unseen.** With `--save`, no command is taken until all that has
+  been printed is known to be written. That each move's result is printed, and what the game says
+  and exits with when it can't be, are only tested.
 
-Apart from that last one, the proofs start once a typed line has been read as a command, and stop
+Apart from those last two, the proofs start once a typed line has been read as a command, and stop
 before anything is printed or saved. So it's only tested that your guide, your life list and the
 rest come back from a save. The proofs don't rule out a crash, or a moult that never finishes, and
 they take the random number library on trust.

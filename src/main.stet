@@ -18,6 +18,13 @@ data Options {
 
 Options is cli.Cli { seed as "--seed N", save as "--save FILE" }
 
+// What was printed didn't all reach standard output.
+type LostOutput {}
+
+LostOutput is Shown {
+  fn text(self) -> LogLine { "output can't be written, so no more moves are taken" }
+}
+
 // Saves the game and only then prints the page, so that nothing that was seen can be taken back.
 // Going home isn't saved, which keeps the player's place.
 fn show(page: Page, game: Game, edit save: HeldFile?) {
@@ -31,8 +38,8 @@ fn show(page: Page, game: Game, edit save: HeldFile?) {
 
   for line in page.lines { Console.print(line) }
 
-  // Or else a pipe's buffer would let the save get several moves ahead of what was printed.
-  if save is not none { _ = Stdout.flush() }
+  // The save mustn't get another move ahead of output that's still in a buffer, or was lost.
+  if save is not none and Stdout.flush() is :failed(_) { fail LostOutput {} }
 }
 
 // Names the save as the player did, whichever link or folder the failure came from.
@@ -68,6 +75,9 @@ fn play(seed: Int?, path: Path?) {
   show(opening, game, edit save)
 
   while not game.is_over() {
+    invariant (save is none) == (path is none)
+    invariant path is none or after Console.print(_) returned _ { Stdout.flush returned :done }
+
     line = input.read_line()
     var page = Page.new()
     game.respond(if line is some(typed) { commands.parse(typed) } else { :quit }, edit page)
@@ -77,6 +87,9 @@ fn play(seed: Int?, path: Path?) {
 
 fn main() -> u8 {
   options = cli.read<Options>("mittens-off") catch e { return cli.report(e) }
-  play(options.seed, options.save?.path()) catch e { return io.report(2, "mittens-off: {e}") }
+  play(options.seed, options.save?.path()) catch e {
+    return io.report(if e is LostOutput(_) { 101 } else { 2 }, "mittens-off: {e}")
+  }
+
   0
 }

@@ -48,3 +48,8 @@ printf 'off\noff\n1\n' | "$PROGRAM" --save unseen.sav > /dev/full 2> err || stat
 "$PROGRAM" --save unseen.sav < /dev/null | grep -q '^--- Line 2, '
 [ "$status" = 101 ]
 grep -q 'output' err
+
+# A closed pipe still ends it quietly.
+moves 400 | { "$PROGRAM" --save piped.sav 2> err || echo "$?" > status; } | head -n 1 > /dev/null
+[ "$(cat status)" = 141 ]
+[ ! -s err ]
