@@ -244,6 +244,16 @@ test "four nights have four jokes, and everyone gets a punchline" (seed: Int) {
   expect titles.size == 4 and closers == [:you, :ines, :kofi, :bea]
 }
 
+test "over a winter, you get every joke's punchline" {
+  var game = start(11), titles = Set<Text>()
+  for _ in 0..100 {
+    if game.night.signer_of(15) == :you { _ = titles.add(game.night.joke.title) }
+    _ = game.play_night("")
+  }
+
+  expect titles.size == 4
+}
+
 test "Ines's eyebrows are about the card that is then exposed" {
   var raised = 0, bluffs = 0
   for seed in 0..400 {
