@@ -42,6 +42,7 @@ pub Game is Bytes { is_saved = true }
 
 pub fn Game.new(seed: Int, edit page: Page) -> Game {
   claim result.is_in_step() and is_fresh(result.night)
+  claim result.night_number == 1 and is_as_planned(result.night, result.first_joke, 1)
   claim any rng: Rng { result.has_real_tells(rng) }
 
   // Nobody starts out knowing anything, so your first hand can't reach the friends' memories.
@@ -70,7 +71,9 @@ pub fn Game.show_return(self, edit page: Page) {
 }
 
 // The jokes come in turn, and so does the punchline, which is the player's on the first night.
-fn start_night(first_joke: Size, number: Int, edit rng: Rng) -> Night {
+fn start_night(first_joke: Size, number: NightNumber, edit rng: Rng) -> Night {
+  claim is_as_planned(result, first_joke, number)
+
   joke = jokes.saga[(first_joke + number - 1) % jokes.saga.size]
   Night.new(joke, Seat.you.after(number), edit rng)
 }
@@ -109,7 +112,7 @@ pub fn Game.respond(edit self, command: Command, edit page: Page) {
   } else if command is :quit {
     identical(self, Game { ..before, phase: :gone_home })
   } else if is_next_night {
-    is_fresh(@night)
+    is_fresh(@night) and is_as_planned(@night, @first_joke, @night_number)
   } else {
     identical(self, before)
   }

@@ -254,6 +254,22 @@ test "over a winter, you get every joke's punchline" {
   expect titles.size == 4
 }
 
+test "in each sixteen nights, you're asked to sign every line of every joke once" (seed: Int) {
+  var game = start(seed)
+  for _ in 0..3 {
+    var signed = Set<(Text, Int)>()
+    for _ in 0..16 * 17 {
+      if game.phase is :your_card {
+        expect signed.add((game.night.joke.title, game.night.stake()))
+      }
+
+      _ = game.enter(if game.phase is :your_card { "1" } else { "yes" })
+    }
+
+    expect signed.size == jokes.saga.sum(joke => joke.lines.size)
+  }
+}
+
 test "Ines's eyebrows are about the card that is then exposed" {
   var raised = 0, bluffs = 0
   for seed in 0..400 {
