@@ -36,6 +36,10 @@ gets the seat over the heater. Then type `yes` to meet again tomorrow, or `quit`
 tells that you catch collect in your field guide, and your friends keep notes on you too. `guide`,
 `winter`, `joke`, `signs`, `help` and `quit` work at any time.
 
+The four jokes come in turn. The punchline is yours on the first night, and moves on a seat each
+night, or two when the jokes start around again. So in sixteen nights, you sign every line of every
+joke.
+
 When a friend's mitten comes off and three of their four habits are in ink, the guide inks in the
 fourth by elimination, though a handshape tell waits until a mitten comes off with both its gesture
 and its handshape.
@@ -109,6 +113,9 @@ calls for each line that you type. src/turns.stet defines their terms.
 - **Your friends' memories last for the sitting,** even through a moult. They keep a reputation for
   each gesture. When a mitten comes off with that gesture, it moves one step toward bluff or truth,
   up to a limit, and nothing else changes it. A sitting starts with no reputations and no ink.
+- **You sign every line of every joke,** exactly once in any sixteen nights in a row. Each night
+  starts with the joke and the seating that its number calls for, and the turn goes around from
+  there. This leaves out any nights that an earlier version seated.
 - **The joke is finished.** Unless you quit, a night goes on to the punchline. The retelling has a
   word for each line: the real one if it was exposed, and otherwise the one that was claimed.
 - **Only `quit` ends the sitting.** No other command does, whatever the question.
@@ -138,9 +145,10 @@ they take the random number library on trust.
 - **The save file:** that a kill, a power cut or a failing disk leaves it just before or just after
   a move, that two runs never share it, that a damaged one is refused and left alone, and that it's
   still small after 30,000 commands. One that was made before elimination opens at the same place,
-  with the same guide.
+  with the same guide, and one from before the present seating finishes its night as it was seated.
 - That until the first moult, seeds play as they did before there were moults, apart from entries by
-  elimination, and that the life list can be finished.
+  elimination, the question after the joke and the seating from night 5 on.
+- That the life list can be finished.
 - **Reading commands:** that a slip of one key does what was meant or nothing, unless it's another
   card's number, that no other line is read as `quit`, and that no word but a card's name makes a
   move unless `help` offers it.
@@ -149,8 +157,7 @@ they take the random number library on trust.
   bot that reads the guide wins at least 30 more of 200 nights than one that only counts cards.
 - **How the friends judge:** counting cards, bait, reputations, growing suspicion, knowing what
   their later lines need, and which card they spare for a bluff.
-- That the deal is fair, that habits and the first joke vary, and that the jokes and the punchline
-  go around.
+- That the deal is fair, and that habits and the first joke vary.
 
 ## What's checked at run time
 

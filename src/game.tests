@@ -244,6 +244,24 @@ test "four nights have four jokes, and everyone gets a punchline" (seed: Int) {
   expect titles.size == 4 and closers == [:you, :ines, :kofi, :bea]
 }
 
+test "the jokes keep their order, and the punchline skips a seat as they start again" (seed: Int) {
+  var game = start(seed), titles = List<Text>(), closers = List<Str>()
+  for _ in 0..17 {
+    titles.push(game.night.joke.title)
+    closers.push(game.night.signer_of(15).name)
+    _ = game.play_night("")
+  }
+
+  expect titles[4..] == titles[..13]
+  expect closers.chunks(4).map(four => four.join(" ")) == [
+    "you ines kofi bea",
+    "ines kofi bea you",
+    "kofi bea you ines",
+    "bea you ines kofi",
+    "you",
+  ]
+}
+
 test "over a winter, you get every joke's punchline" {
   var game = start(11), titles = Set<Text>()
   for _ in 0..100 {
@@ -282,15 +300,18 @@ test "Ines's eyebrows are about the card that is then exposed" {
   expect raised > 100 and bluffs * 100 > raised * 80
 }
 
-// Plays a night and starts the next. `answer` is typed on each friend's line.
-fn Game.play_night(edit self, answer: Str) -> List<Text> {
+// Plays to the end of the joke. `answer` is typed on each friend's line.
+fn Game.play_joke(edit self, answer: Str) -> List<Text> {
   var printed = List<Text>()
   for _ in 0..16 {
     printed.append(@enter(if @phase is :your_card { "1" } else { answer }))
   }
 
-  printed + @enter("yes")
+  printed
 }
+
+// Plays a night and starts the next.
+fn Game.play_night(edit self, answer: Str) -> List<Text> { @play_joke(answer) + @enter("yes") }
 
 test "the guide fills up with just the friends' real habits, if nobody is read" (seed: Int) {
   var game = start(seed)
@@ -317,15 +338,27 @@ test "the life list can be finished" {
   expect game.enter("winter").has("LIFE LIST (75 of 75)")
 }
 
-// What seed 7 prints if you let every line go, with the question that earlier versions asked.
+// What seed 7 prints if you let every line go, with the seating and the last question of earlier
+// versions. Their punchline only ever moved on one seat.
 fn as_earlier_versions(nights: Int) -> List<Text> {
   var page = Page.new(), game = Game.new(7, edit page), printed = page.lines
-  for _ in 0..nights { printed.append(game.play_night("")) }
+  for number in 2..=nights + 1 {
+    printed.append(game.play_joke(""))
+    joke = jokes.saga[(game.first_joke + number - 1) % 4]
+    game.night_number = number
+    game.night = Night.new(joke, Seat.you.after(number), edit game.rng)
+    var opening = Page.new()
+    screens.show_opening(edit opening, game.night, number)
+    game.advance(edit opening)
+    game.ask(edit opening)
+    printed.extend(opening.lines)
+  }
+
   printed.map(line => line.replace("(yes, or quit to walk home)", "(yes or no)"))
 }
 
 // The checksum is of what the program printed before it had moults or heater nights.
-test "until the first moult, a seed plays as it always has" {
+test "until the first moult, a seed plays as it always has, but for the seating" {
   var printed = as_earlier_versions(8)
   printed.retain(line => not line.starts_with("Heater nights: "))
   expect crc.crc32(0, printed.join("\n")) == 0xc52887ed

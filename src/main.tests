@@ -574,3 +574,37 @@ test "without a save, the game reads on when its output is lost"
   // It's the runtime that turns this 0 into 101.
   expect run_cramped("--seed 11", whole_night.lines(), 0) == (0, [])
 }
+
+// Leaves a save of seed 11 at the end of night 4, and checks that those nights play as they did.
+fn save_after_four_nights() {
+  nights = [",,,1,", ",,1,,", ",1,,,", "1,,,,"].map(round => round.repeat(4))
+  _ = transcript("--seed 11 --save stop.sav", "{nights.join("yes,")}quit", 0x23486e30)
+}
+
+test "on night 5 the first joke comes back, and you have other lines of it" with scenarios {
+  with_game(() => {
+    save_after_four_nights()
+    begun = transcript("--save stop.sav", "n,yes,,,1,quit", 0xb0470931)
+    expect begun.contains("=== Night 5: The Quiet Tenant ===")
+    expect begun.contains("Your line. LANDLORD")
+    ended = transcript("--save stop.sav", "{",,,1,".repeat(3)},no,y,quit", 0xa193870a)
+    expect ended.contains("Ines claims TEAPOT") and ended.contains("Bea claims CROWN")
+  })
+}
+
+// The program wrote this before the punchline skipped a seat, so don't make it again. It's from
+// seed 11, at line 5 of night 5, which was then seated like night 1.
+const save_in_night_5: [u8] = embed "../test/before_reseating.sav"
+
+test "an older save finishes its night as it was seated, and then goes by the table"
+    with scenarios {
+  with_game(() => {
+    write_file("old.sav", save_in_night_5)
+
+    // This checksum is of what that version went on to print, with today's last question.
+    ended = transcript("--save old.sav", "{",,,1,".repeat(3)}quit", 0xa7a07ee2)
+    expect ended.contains("Your line. TEAPOT")
+    next = run_command("--save old.sav", input: "yes\n{"\n1\n\n\n".repeat(4)}").stdout
+    expect next.contains("=== Night 6: ") and next.contains("Kofi claims TRACTOR")
+  })
+}

@@ -23,6 +23,7 @@ pub type Referee {
   ever_inked: List<Text> = [],
   joke: Joke,
   night: Int = 1,
+  closer: Int = 3,  // The seat that has the punchline.
   told: List<Word> = [],
   warmth: [Int; 4] = [30; 4],
 }
@@ -30,7 +31,8 @@ pub type Referee {
 pub fn Referee.new(habits: [Habit], joke: Joke) -> Referee { Referee { habits, joke } }
 
 pub fn Referee.start_night(edit self, joke: Joke) {
-  self = Referee { ..self, joke, night: @night + 1, told: [], warmth: [30; 4] }
+  closer = (@closer + if @night % 4 == 0 { 2 } else { 1 }) % 4
+  self = Referee { ..self, joke, night: @night + 1, closer, told: [], warmth: [30; 4] }
 }
 
 // Printed lines as one paragraph.
@@ -64,7 +66,7 @@ fn does(seat: Seat, verb: Str) -> Text {
 
 fn Referee.line(self) -> Line { @joke.lines[@told.size] }
 
-pub fn Referee.signer(self) -> Seat { Seat.all[(@night - 1 + @told.size) % 4] }
+pub fn Referee.signer(self) -> Seat { Seat.all[(@closer + 1 + @told.size) % 4] }
 
 fn Referee.scores(self) -> Text {
   "Ines {@warmth[0]}, Kofi {@warmth[1]}, Bea {@warmth[2]}, You {@warmth[3]}"
