@@ -76,3 +76,12 @@ test "what was written survives a power cut" {
   Disk.restart(each(0..10))
   expect io.read("stop.sav") == "two".bytes
 }
+
+test "a link into a folder that has moved leads to no such file" {
+  io.make_folders("winter")
+  file_details.make_symlink("winter/stop.sav", "link.sav")
+  var file = holding("link.sav", "one")
+  io.rename("winter", "spring")
+  expect file.write("two") fails io.Error { reason: :missing, .. }
+  expect io.read("spring/stop.sav") == "one".bytes
+}

@@ -608,3 +608,15 @@ test "an older save finishes its night as it was seated, and then goes by the ta
     expect next.contains("=== Night 6: ") and next.contains("Kofi claims TRACTOR")
   })
 }
+
+test "a file that's named as a folder is refused for not being one" with scenarios {
+  name = each("stop.sav", "shopping.txt")
+  with_game(() => {
+    save_at_your_line()
+    write_file("shopping.txt", "mints\nwool\n")
+    before = scenarios.read_file_bytes(name)
+    expect run_command("--save {name}/", input: "off\n")
+      == CommandResult { exit_code: 2, stderr: "mittens-off: \"{name}/\": it isn't a folder\n" }
+    expect scenarios.read_file_bytes(name) == before
+  })
+}
