@@ -64,4 +64,5 @@
 - Coming back doesn't repeat the weather before a line, or a night's ending and its moults.
 - An empty file isn't a save. A read-only save is refused at once, but a full disk or a read-only folder is only found at the first move.
 - If the save is removed during a run, the next move writes it again. If something else has changed or replaced it, that move is refused, with 2.
-- A save that's a symbolic link is followed, and stays a link. A kill can leave a hidden file beside the save, which the next move removes.
+- A file that's named as a folder, as in `stop.sav/`, is refused with "it isn't a folder". A save whose folder is missing or has moved is refused with "no such file or folder", with or without a link.
+- A save that's a symbolic link is followed, and stays a link. A kill or a disk error can leave a hidden file beside the save, which the next move removes.

@@ -143,9 +143,10 @@ they take the random number library on trust.
 - **That stopping and coming back changes nothing,** after any command, and shows the waiting line
   as it was first shown.
 - **The save file:** that a kill, a power cut or a failing disk leaves it just before or just after
-  a move, that two runs never share it, that a damaged one is refused and left alone, and that it's
-  still small after 30,000 commands. One that was made before elimination opens at the same place,
-  with the same guide, and one from before the present seating finishes its night as it was seated.
+  a move, that two runs never share it, that a damaged one is refused and left alone, that a refusal
+  gives the real reason, and that it's still small after 30,000 commands. One that was made before
+  elimination opens at the same place, with the same guide, and one from before the present seating
+  finishes its night as it was seated.
 - That until the first moult, seeds play as they did before there were moults, apart from entries by
   elimination, the question after the joke and the seating from night 5 on.
 - That the life list can be finished.

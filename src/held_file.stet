@@ -15,10 +15,16 @@ pub type HeldFile { pub readonly path: Path, held: Version? }
 
 // Takes the file if there is one. Fails with :busy if another run has it.
 pub fn HeldFile.open(path: Path, max_bytes: Size) -> HeldFile {
-  found = io.stat(path) else return HeldFile { path, held: none }
-  if found.kind == :folder { fail io.error(path, :is_folder) }
-  if found.kind != :file { fail io.error(path, :not_file) }
-  file = io.open_to_write(path, create: false)
+  if io.stat(path) is some(found) and found.kind != :file {
+    fail io.error(path, if found.kind == :folder { :is_folder } else { :not_file })
+  }
+
+  // `io.stat` also finds nothing if a file is named as a folder, so only this says that it's
+  // missing.
+  file = io.open_to_write(path, create: false) catch io.Error { reason: :missing, .. } {
+    return HeldFile { path, held: none }
+  }
+
   lock(file)
 
   // Its holder may have replaced it, and let go of this version, since it was opened.
@@ -26,7 +32,7 @@ pub fn HeldFile.open(path: Path, max_bytes: Size) -> HeldFile {
   contents = file.read_all(max_bytes)
 
   // The last run may have been killed before it made the name durable.
-  io.sync_parent(file_details.resolve_link(path))
+  io.sync_parent(target_of(path))
   HeldFile { path, held: Version { file, contents } }
 }
 
@@ -36,7 +42,7 @@ pub fn HeldFile.contents(self) -> [u8]? { @held?.contents[..] }
 pub fn HeldFile.write(edit self, contents: [u8]) {
   if @contents() == contents { return }
   before = @held.map(version => copy version.contents)
-  target = file_details.resolve_link(@path)
+  target = target_of(@path)
   @replace(target, contents)
   io.sync_parent(target) catch e {
     // The new version has the name, but may not last. The failure to report is this first one.
@@ -77,6 +83,15 @@ fn HeldFile.check_untouched(self) {
   version = @held else fail io.error(@path, :exists)
   if not has_name(version.file, @path) or version.file.read_all() != version.contents {
     fail io.error(@path, :changed)
+  }
+}
+
+// Where any links at this path lead, which needn't exist.
+fn target_of(path: Path) -> Path {
+  file_details.resolve_link(path) catch e {
+    // It's also denied if a link leads into a missing folder. An open fails with the real reason.
+    if e.reason is :denied { _ = io.open_to_write(path, create: false) }
+    fail e
   }
 }
 

@@ -53,3 +53,16 @@ grep -q 'output' err
 moves 400 | { "$PROGRAM" --save piped.sav 2> err || echo "$?" > status; } | head -n 1 > /dev/null
 [ "$(cat status)" = 141 ]
 [ ! -s err ]
+
+# A refusal gives the real reason, for a file that's named as a folder, or a link into a missing one.
+refused() {
+  status=0
+  echo off | "$PROGRAM" --save "$1" > out 2> err || status=$?
+  [ "$status" = 2 ]
+  [ "$(cat err)" = "mittens-off: \"$1\": $2" ]
+}
+
+refused stop.sav/ "it isn't a folder"
+cmp stop.sav before.sav
+ln -s moved/stop.sav link.sav
+refused link.sav 'no such file or folder'
