@@ -1,12 +1,7 @@
 # Notes
 
 ## Open questions
-- **What should elimination do when the handshape tell is a false alarm?** The ticket says that the
-  entry takes the handshape in the mitten, and that one sighting is enough. But that tell also shows
-  on 6% of the signs that have another handshape, and inking one of those in would break rule 4. So
-  on a false alarm the gesture stays in pencil, and the first sighting with its real handshape inks
-  it in. To take any sighting, either ink must be allowed to be wrong, or that tell must have no
-  false alarms, which would change how seeds play.
+None.
 
 ## Rules that must always hold
 1. Every claim fits the place and movement that I can see. Only the handshape can be a lie.
@@ -48,7 +43,7 @@
 - A tell is inked in once it's borne out on your own demand, or twice on other people's. A meaningless habit is inked in once it's been exposed with both a bluff and a truth. Until then, a gesture has a tally in pencil.
 - A tell for holding nothing is only borne out if the signer's whole hand lacked the word, so a bluffer who was saving the right card stays in pencil.
 - When a friend's mitten comes off, on anybody's demand, that usual inking comes first. Then, if exactly three of that friend's gestures are in ink, the fourth is inked in by elimination, even if it's never been seen. Ines's eyebrows count among her three, and can be her fourth.
-- If the fourth is the handshape tell, it waits until a mitten comes off with that gesture and its handshape. One sighting is enough, on anybody's demand.
+- If the fourth is the handshape tell, it waits until a mitten comes off with that gesture and its handshape. One such sighting is enough, on anybody's demand. A false alarm inks nothing, since ink must be true.
 - An entry by elimination is announced once, after the line's other new entries, and is then like any other. A save that has a friend with three in ink gets the fourth when that friend's mitten next comes off, and not as it's opened.
 - You read a friend when your own demand catches their bluff while they make a gesture that was inked in before that line. Any inked gesture counts, even one that means nothing or is a false alarm. That counts once a line, and counts carry over between nights.
 - When a night ends, after the guide is shown, each friend with three or more reads moults. Their reads return to 0, their habits are dealt afresh, and their entries leave the guide, ink and pencil. Ines's eyebrows keep their meaning and their entry, even one in pencil.

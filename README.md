@@ -69,6 +69,9 @@ sitting starts. If it is, you're back at the question that was waiting, and `--s
 Each move is saved before its result is printed, so leave however you like, but you can't take back
 a move that you've seen. Without `--save`, no file is touched.
 
+If FILE is a symbolic link, it's followed. But each move puts a new file in the old one's place, so
+a hard link to a save is left behind, like a copy.
+
 If FILE isn't a save, is damaged, is in use by another run or can't be written, the game names it on
 standard error, leaves it as it was, and exits with 2. If output can't be written, the game takes no
 more moves, says so on standard error, and exits with 101. The one move whose result was lost stays

@@ -24,6 +24,13 @@ test "a link is followed, and shares its file's lock" {
   expect HeldFile.open("stop.sav", 100) fails io.Error { reason: :busy, .. }
 }
 
+test "a hard link is left behind, like a copy" {
+  var file = holding("stop.sav", "one")
+  file_details.make_hard_link("stop.sav", "hard.sav")
+  file.write("two")
+  expect io.read("stop.sav") == "two".bytes and io.read("hard.sav") == "one".bytes
+}
+
 test "of two runs that find no file, only the first makes it" {
   var late = HeldFile.open("stop.sav", 100)
   _early = holding("stop.sav", "one")
