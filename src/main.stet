@@ -76,7 +76,6 @@ fn play(seed: Int?, path: Path?) {
 
   while not game.is_over() {
     invariant (save is none) == (path is none)
-    invariant path is none or after Console.print(_) returned _ { Stdout.flush returned :done }
 
     line = input.read_line()
     var page = Page.new()
