@@ -31,7 +31,7 @@ None.
 - Everyone starts each night with 30 warmth. It can fall below zero, and nobody is knocked out.
 - Lost warmth goes to whoever was right.
 - Players who tie for warmest share the win, and it's a heater night for each of them.
-- Turns go Ines, Kofi, Bea, you. The first night's punchline is yours, and it moves on a seat each night, but two on nights 5, 9, 13 and so on, when the jokes start around again.
+- Turns go Ines, Kofi, Bea, you. The punchline skips a seat on nights 5, 9, 13 and so on, whichever joke the sitting started with.
 - A save from before the punchline skipped a seat finishes its night as it was seated. Its next night is seated by its number, like any other.
 - Each night's joke has a punchline and a retelling. There are four jokes. A sitting starts with a random one, and goes around them for ever.
 - You get the first chance to demand a friend's mitten. Then the friends do, in turn after the signer. Only one demand is settled for each line.

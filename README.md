@@ -73,9 +73,9 @@ If FILE is a symbolic link, it's followed. But each move puts a new file in the 
 a hard link to a save is left behind, like a copy.
 
 If FILE isn't a save, is damaged, is in use by another run or can't be written, the game names it on
-standard error, leaves it as it was, and exits with 2. If output can't be written, the game takes no
-more moves, says so on standard error, and exits with 101. The one move whose result was lost stays
-saved.
+standard error, leaves it as it was, and exits with 2. If a saved game's output can't be written, it
+takes no more moves, says so on standard error, and exits with 101. The one move whose result was
+lost stays saved.
 
 ## What's proved
 

@@ -64,6 +64,10 @@ fn play(seed: Int?, path: Path?) {
     path is none or after Console.print(_) returned _ { Stdout.flush returned :done }
   }
 
+  // There's no other way to print, which that would miss.
+  claim never uses Stdout except [Console.print, Stdout.flush]
+  claim never uses Console except [Console.print]
+
   var save = if path is some(named) {
     HeldFile.open(named, saves.max_bytes) catch e { fail refusal(named, e) }
   } else {
