@@ -3,102 +3,143 @@ import ./guide { Guide }
 import ./referee { Play, Referee, flattened }
 import ./words { Word }
 
-fn start(seed: Int) -> Game {
+// A game, as the tests play it. Only this file sees inside a Game, so the others ask through these
+// methods.
+pub type Sitting { pub readonly game: Game, pub readonly opening: List<Text> }
+
+pub fn Sitting.new(seed: Int) -> Sitting {
   var page = Page.new()
-  Game.new(seed, edit page)
+  game = Game.new(seed, edit page)
+  Sitting { game, opening: page.lines }
 }
 
-// Types a line, and returns what the game prints.
-fn Game.enter(edit self, line: Str) -> List<Text> {
+pub fn Sitting.resume(take game: Game) -> Sitting {
   var page = Page.new()
-  @respond(commands.parse(line), edit page)
+  game.show_return(edit page)
+  Sitting { game, opening: page.lines }
+}
+
+// A sitting that is waiting for the player's first card.
+pub fn at_your_line(seed: Int) -> Sitting {
+  var sitting = Sitting(seed)
+  _ = sitting.enter_all("\n\n\n")
+  sitting
+}
+
+// This, and each of the methods that type or play, returns what the game prints.
+pub fn Sitting.respond(edit self, command: Command) -> List<Text> {
+  var page = Page.new()
+  @game.respond(command, edit page)
   page.lines
 }
 
-// Generators can't be compared, so this has the next number that the game would draw.
-fn Game.state(self) -> (Night, Phase, u64) {
-  var rng = copy @rng
-  (@night, @phase, rng.next())
+pub fn Sitting.enter(edit self, line: Str) -> List<Text> { @respond(commands.parse(line)) }
+
+pub fn Sitting.enter_all(edit self, input: Str) -> List<Text> {
+  input.lines().flat_map(line => @enter(line))
 }
 
-// A game that is waiting for the player's first card.
-fn at_your_line(seed: Int) -> Game {
-  var game = start(seed)
-  for _ in 0..3 { _ = game.enter("") }
-  game
+// Types `card` on the player's own line, and otherwise `answer`.
+pub fn Sitting.play_line(edit self, answer: Str, card: Str = "1") -> List<Text> {
+  @enter(if @is_your_line() { card } else { answer })
 }
+
+// Plays a whole joke, as far as the question whether to meet again.
+pub fn Sitting.play_joke(edit self, answer: Str) -> List<Text> {
+  var printed = List<Text>()
+  for _ in 0..16 { printed.append(@play_line(answer)) }
+  printed
+}
+
+// Plays a whole joke, and starts the next night.
+pub fn Sitting.play_night(edit self, answer: Str) -> List<Text> {
+  @play_joke(answer) + @enter("yes")
+}
+
+pub fn Sitting.night(self) -> Night { @game.night }
+
+pub fn Sitting.fieldwork(self) -> Fieldwork { @game.fieldwork }
+
+pub fn Sitting.gossip(self) -> Gossip { @game.gossip }
+
+pub fn Sitting.is_your_line(self) -> Bool { @game.phase is :your_card }
+
+pub data FaceDown { slot: Slot, gestures: List<Gesture> }
+
+// The sign that the player is being asked about, if it's a friend's line.
+pub fn Sitting.friends_sign(self) -> FaceDown? {
+  :your_demand(sign) = @game.phase else return none
+  FaceDown { slot: sign.slot, gestures: sign.gestures }
+}
+
+pub fn Sitting.last_accuser(self) -> Seat? {
+  if @night().outcomes.last() is some(:exposed(accuser, _)) { accuser } else { none }
+}
+
+// The whole game, in a form that can be compared. Its generator can't be compared as it is.
+pub fn Sitting.state(self) -> List<u8> { bytes.encode(@game) }
 
 test "any commands can be typed at any time" (seed: Int, typed: List<Command>) {
-  var game = start(seed), page = Page.new()
+  var sitting = Sitting(seed), printed = List<Text>()
   for command in typed {
-    if not game.is_over() { game.respond(command, edit page) }
+    if not sitting.game.is_over() { printed.append(sitting.respond(command)) }
   }
 
-  expect page.lines.all(line => line.size <= 78 and not line.has('\n'))
+  expect printed.all(line => line.size <= 78 and not line.has('\n'))
 }
 
 test "a word is played only if it fits what shows, and the card is held" (seed: Int) {
   before = at_your_line(seed)
-  needed = before.night.line().word
+  needed = before.night().line().word
   for word in Word.all {
-    var game = copy before
-    printed = game.enter(word.name)
+    var sitting = copy before
+    printed = sitting.enter(word.name)
     if (word.place, word.movement) != (needed.place, needed.movement) {
-      expect game.state() == before.state() and printed[0].ends_with("a mitten can't hide that.")
-    } else if not before.night.hand(:you).has(word.handshape) {
-      expect game.state() == before.state() and printed[0].starts_with("You don't hold")
+      expect sitting.state() == before.state() and printed[0].ends_with("a mitten can't hide that.")
+    } else if not before.night().hand(:you).has(word.handshape) {
+      expect sitting.state() == before.state() and printed[0].starts_with("You don't hold")
     } else {
       expect printed[0]
         == "You make a {word.handshape.name} in your mitten, and claim {needed.gloss()} with a straight face."
-      expect game.night.outcomes.size == 4
+      expect sitting.night().outcomes.size == 4
     }
   }
 }
 
 test "an answer to the wrong question costs nothing" (seed: Int) {
-  var game = start(seed)
-  _ = game.enter(each("1", "goose", "beak"))
-  expect game.state() == start(seed).state()
+  var sitting = Sitting(seed)
+  _ = sitting.enter(each("1", "goose", "beak"))
+  expect sitting.state() == Sitting(seed).state()
 
-  game = at_your_line(seed)
-  _ = game.enter(each("", "off", "no"))
-  expect game.state() == at_your_line(seed).state()
+  sitting = at_your_line(seed)
+  _ = sitting.enter(each("", "off", "no"))
+  expect sitting.state() == at_your_line(seed).state()
 }
 
 test "missing the 1 doesn't end the sitting" {
-  var game = at_your_line(3)
-  _ = game.enter("q")
-  expect game.state() == at_your_line(3).state()
+  var sitting = at_your_line(3)
+  _ = sitting.enter("q")
+  expect sitting.state() == at_your_line(3).state()
 }
 
 test "half of a no doesn't demand the mitten" {
-  var game = start(3)
-  _ = game.enter("o")
-  expect game.state() == start(3).state()
+  var sitting = Sitting(3)
+  _ = sitting.enter("o")
+  expect sitting.state() == Sitting(3).state()
 }
 
 test "asking to see a sign again doesn't demand the mitten" {
-  var game = start(3)
-  _ = game.enter("again")
-  expect game.state() == start(3).state()
-}
-
-// A game that is asking whether to meet again.
-fn after_the_joke(seed: Int) -> Game {
-  var game = start(seed)
-  for _ in 0..16 {
-    _ = game.enter(if game.phase is :your_card { "1" } else { "" })
-  }
-
-  game
+  var sitting = Sitting(3)
+  _ = sitting.enter("again")
+  expect sitting.state() == Sitting(3).state()
 }
 
 // One row of the help's list of commands.
 data HelpRow { heading: Text, typed: Text, about: Text }
 
 fn help_rows() -> List<HelpRow> {
-  var game = start(1), rows = List<HelpRow>(), heading = ""
-  for line in game.enter("help") {
+  var sitting = Sitting(1), rows = List<HelpRow>(), heading = ""
+  for line in sitting.enter("help") {
     if line.starts_with("   ") {
       rows[rows.size - 1].about.add(" {line.trim()}")
     } else if line.starts_with("  ") {
@@ -111,12 +152,14 @@ fn help_rows() -> List<HelpRow> {
   rows
 }
 
-// A game that is asking each question, with that question's heading in the help.
-fn questions() -> List<(Text, Game)> {
+// A sitting that is asking each question, with that question's heading in the help.
+fn questions() -> List<(Text, Sitting)> {
+  var finished = Sitting(3)
+  _ = finished.play_joke("")
   [
     ("On your line:", at_your_line(3)),
-    ("On a friend's line:", start(3)),
-    ("After the joke:", after_the_joke(3)),
+    ("On a friend's line:", Sitting(3)),
+    ("After the joke:", finished),
   ]
 }
 
@@ -140,9 +183,9 @@ test "a word only makes a move where the help says that it does" {
   for (heading, before) in questions() {
     rows = help_rows().filter(row => row.applies_under(heading))
     for phrase in commands.phrases.keys() {
-      var game = copy before
-      _ = game.enter(phrase)
-      if game.state() != before.state() and not rows.any(row => row.offers().has(phrase)) {
+      var sitting = copy before
+      _ = sitting.enter(phrase)
+      if sitting.state() != before.state() and not rows.any(row => row.offers().has(phrase)) {
         unlisted.push("{heading} {phrase}")
       }
     }
@@ -176,47 +219,43 @@ test "every line that the help offers does what the help says" {
     expect not asked.is_empty()
     for (_, before) in asked {
       for line in row.offers() {
-        var game = copy before
-        expect flattened(game.enter(line)).contains(promised)
+        var sitting = copy before
+        expect flattened(sitting.enter(line)).contains(promised)
       }
     }
   }
 }
 
 // Who demands the mitten if the player types this.
-fn Game.accuser_of(self, line: Str) -> Seat? {
-  var game = copy self
-  _ = game.enter(line)
-  game.last_accuser()
-}
-
-fn Game.last_accuser(self) -> Seat? {
-  if @night.outcomes.last() is some(:exposed(accuser, _)) { accuser } else { none }
+fn accuser_after_typing(line: Str, before: Sitting) -> Seat? {
+  var sitting = copy before
+  _ = sitting.enter(line)
+  sitting.last_accuser()
 }
 
 // The player signs each of the sixteen lines once in four nights.
 test "the card that you put face down doesn't change who accuses you" (seed: Int) {
   manner = each("", " big")
-  var game = start(seed), lines_tried = Set<Int>()
+  var sitting = Sitting(seed), lines_tried = Set<Int>()
   for _ in 0..4 * 17 {
-    if game.phase is :your_card {
-      accusers = ["1", "2", "3"].map(card => game.accuser_of("{card}{manner}"))
+    if sitting.is_your_line() {
+      accusers = ["1", "2", "3"].map(card => accuser_after_typing("{card}{manner}", sitting))
       expect accusers[0] == accusers[1] and accusers[1] == accusers[2]
-      _ = lines_tried.add(game.night.stake())
+      _ = lines_tried.add(sitting.night().stake())
     }
 
-    _ = game.enter(if game.phase is :your_card { "1{manner}" } else { "yes" })
+    _ = sitting.play_line("yes", card: "1{manner}")
   }
 
   expect lines_tried.size == 16
 }
 
 test "the retelling is whole, with just the exposed wrong words" (seed: Int, demands: [Bool; 16]) {
-  var game = start(seed), expected = "", last = List<Text>()
-  for index, line in copy game.night.joke.lines {
-    slot = if game.phase is :your_demand(sign) { sign.slot } else { 0 }
-    card = game.night.hand(game.night.signer())[slot]
-    last = game.enter(if index % 4 == 3 { "1" } else if demands[index] { "off" } else { "" })
+  var sitting = Sitting(seed), expected = "", last = List<Text>()
+  for index, line in copy sitting.night().joke.lines {
+    slot = sitting.friends_sign()?.slot else 0
+    card = sitting.night().hand(sitting.night().signer())[slot]
+    last = sitting.play_line(if demands[index] { "off" } else { "" })
 
     is_exposed = last[..2].any(printed => printed.contains(" the mitten off."))
     if demands[index] and index % 4 != 3 { expect last[0].starts_with("You demand") }
@@ -225,31 +264,29 @@ test "the retelling is whole, with just the exposed wrong words" (seed: Int, dem
     expected.add("{line.before}{word.name.upper_ascii()}{line.after} ")
   }
 
-  expect last.join(" ").words().list().join(" ").contains(expected)
+  expect flattened(last).contains(expected)
 }
 
 test "four nights have four jokes, and everyone gets a punchline" (seed: Int) {
-  var game = start(seed), titles = Set<Text>(), closers = List<Seat>()
+  var sitting = Sitting(seed), titles = Set<Text>(), closers = List<Seat>()
   for _ in 0..4 {
-    expect Seat.all.all(seat => game.night.warmth_of(seat) == 30)
-    _ = titles.add(game.night.joke.title)
-    closers.push(game.night.signer_of(15))
-    for _ in 0..16 {
-      _ = game.enter(if game.phase is :your_card { "1" } else { "off" })
-    }
+    expect Seat.all.all(seat => sitting.night().warmth_of(seat) == 30)
+    _ = titles.add(sitting.night().joke.title)
+    closers.push(sitting.night().signer_of(15))
+    _ = sitting.play_joke("off")
 
-    _ = game.enter("yes")
+    _ = sitting.enter("yes")
   }
 
   expect titles.size == 4 and closers == [:you, :ines, :kofi, :bea]
 }
 
 test "the jokes keep their order, and the punchline skips a seat as they start again" (seed: Int) {
-  var game = start(seed), titles = List<Text>(), closers = List<Str>()
+  var sitting = Sitting(seed), titles = List<Text>(), closers = List<Str>()
   for _ in 0..17 {
-    titles.push(game.night.joke.title)
-    closers.push(game.night.signer_of(15).name)
-    _ = game.play_night("")
+    titles.push(sitting.night().joke.title)
+    closers.push(sitting.night().signer_of(15).name)
+    _ = sitting.play_night("")
   }
 
   expect titles[4..] == titles[..13]
@@ -262,26 +299,16 @@ test "the jokes keep their order, and the punchline skips a seat as they start a
   ]
 }
 
-test "over a winter, you get every joke's punchline" {
-  var game = start(11), titles = Set<Text>()
-  for _ in 0..100 {
-    if game.night.signer_of(15) == :you { _ = titles.add(game.night.joke.title) }
-    _ = game.play_night("")
-  }
-
-  expect titles.size == 4
-}
-
 test "in each sixteen nights, you're asked to sign every line of every joke once" (seed: Int) {
-  var game = start(seed)
+  var sitting = Sitting(seed)
   for _ in 0..3 {
     var signed = Set<(Text, Int)>()
     for _ in 0..16 * 17 {
-      if game.phase is :your_card {
-        expect signed.add((game.night.joke.title, game.night.stake()))
+      if sitting.is_your_line() {
+        expect signed.add((sitting.night().joke.title, sitting.night().stake()))
       }
 
-      _ = game.enter(if game.phase is :your_card { "1" } else { "yes" })
+      _ = sitting.play_line("yes")
     }
 
     expect signed.size == jokes.saga.sum(joke => joke.lines.size)
@@ -291,59 +318,48 @@ test "in each sixteen nights, you're asked to sign every line of every joke once
 test "Ines's eyebrows are about the card that is then exposed" {
   var raised = 0, bluffs = 0
   for seed in 0..400 {
-    var page = Page.new(), game = Game.new(seed, edit page)
-    if not page.lines.has("  ~ Ines raises her eyebrows early.") { continue }
+    var sitting = Sitting(seed)
+    if not sitting.opening.has("  ~ Ines raises her eyebrows early.") { continue }
     raised += 1
-    if game.enter("off").any(line => line.starts_with("A bluff.")) { bluffs += 1 }
+    if sitting.enter("off").any(line => line.starts_with("A bluff.")) { bluffs += 1 }
   }
 
   expect raised > 100 and bluffs * 100 > raised * 80
 }
 
-// Plays to the end of the joke. `answer` is typed on each friend's line.
-fn Game.play_joke(edit self, answer: Str) -> List<Text> {
-  var printed = List<Text>()
-  for _ in 0..16 {
-    printed.append(@enter(if @phase is :your_card { "1" } else { answer }))
-  }
-
-  printed
-}
-
-// Plays a night and starts the next.
-fn Game.play_night(edit self, answer: Str) -> List<Text> { @play_joke(answer) + @enter("yes") }
-
 test "the guide fills up with just the friends' real habits, if nobody is read" (seed: Int) {
-  var game = start(seed)
-  dealt = game.fieldwork.habits
-  for _ in 0..80 { _ = game.play_night("") }
-  expect game.fieldwork.habits == dealt and Set.of(game.fieldwork.guide.inked) == Set.of(dealt)
+  var sitting = Sitting(seed)
+  dealt = sitting.fieldwork().habits
+  for _ in 0..80 { _ = sitting.play_night("") }
+  expect sitting.fieldwork().habits == dealt
+    and Set.of(sitting.fieldwork().guide.inked) == Set.of(dealt)
 }
 
 test "through many moults, the ink stays true and the life list only grows" (seed: Int) {
-  var game = start(seed)
+  var sitting = Sitting(seed)
   for _ in 0..40 * 17 {
-    before = game.fieldwork.guide.life_list
-    _ = game.enter(if game.phase is :your_card { "1" } else { "yes" })
-    expect game.fieldwork.guide.inked.all(habit => game.fieldwork.habits.has(habit))
-    expect game.fieldwork.guide.life_list.first_items(before.size) == before
+    before = sitting.fieldwork().guide.life_list
+    _ = sitting.play_line("yes")
+    expect sitting.fieldwork().guide.inked.all(habit => sitting.fieldwork().habits.has(habit))
+    expect sitting.fieldwork().guide.life_list.first_items(before.size) == before
   }
 
-  expect game.fieldwork.guide.life_list.size > 12
+  expect sitting.fieldwork().guide.life_list.size > 12
 }
 
 test "the life list can be finished" {
-  var game = start(1)
-  for _ in 0..600 { _ = game.play_night("off") }
-  expect game.enter("winter").has("LIFE LIST (75 of 75)")
+  var sitting = Sitting(1)
+  for _ in 0..600 { _ = sitting.play_night("off") }
+  expect sitting.enter("winter").has("LIFE LIST (75 of 75)")
 }
 
 // What seed 7 prints if you let every line go, with the seating and the last question of earlier
 // versions. Their punchline only ever moved on one seat.
 fn as_earlier_versions(nights: Int) -> List<Text> {
-  var page = Page.new(), game = Game.new(7, edit page), printed = page.lines
+  var sitting = Sitting(7), printed = copy sitting.opening
   for number in 2..=nights + 1 {
-    printed.append(game.play_joke(""))
+    printed.append(sitting.play_joke(""))
+    edit game = sitting.game
     joke = jokes.saga[(game.first_joke + number - 1) % 4]
     game.night_number = number
     game.night = Night.new(joke, Seat.you.after(number), edit game.rng)
@@ -385,48 +401,43 @@ fn without_guide(printed: [Text]) -> List<Text> {
 }
 
 test "nobody learns anything from a mitten that stays on" (seed: Int) {
-  var game = start(seed)
+  var sitting = Sitting(seed)
   for _ in 0..16 {
-    before = (game.fieldwork.guide, game.gossip)
-    _ = game.enter(if game.phase is :your_card { "1" } else { "" })
-    if game.night.outcomes.last() == Outcome.let_go {
-      expect (game.fieldwork.guide, game.gossip) == before
+    before = (sitting.fieldwork().guide, sitting.gossip())
+    _ = sitting.play_line("")
+    if sitting.night().outcomes.last() == Outcome.let_go {
+      expect (sitting.fieldwork().guide, sitting.gossip()) == before
     }
   }
 }
 
 test "the guide and the friends' memories last from one night to the next" (seed: Int) {
-  var game = start(seed)
+  var sitting = Sitting(seed)
   for _ in 0..3 {
-    for _ in 0..16 {
-      _ = game.enter(if game.phase is :your_card { "1" } else { "off" })
-    }
+    _ = sitting.play_joke("off")
 
-    before = (game.fieldwork.habits, game.fieldwork.guide, game.gossip)
-    expect game.fieldwork.guide != Guide.new() and game.gossip != Gossip.new()
-    _ = game.enter("yes")
-    expect game.night.outcomes.is_empty()
-      and (game.fieldwork.habits, game.fieldwork.guide, game.gossip) == before
+    before = (sitting.fieldwork().habits, sitting.fieldwork().guide, sitting.gossip())
+    expect sitting.fieldwork().guide != Guide.new() and sitting.gossip() != Gossip.new()
+    _ = sitting.enter("yes")
+    expect sitting.night().outcomes.is_empty()
+      and (sitting.fieldwork().habits, sitting.fieldwork().guide, sitting.gossip()) == before
   }
 }
 
 test "a player who only signs big when lying gets written up" {
-  var game = start(1), printed = List<Text>()
+  var sitting = Sitting(1), printed = List<Text>()
   for _ in 0..3 * 17 {
-    if game.phase is not :your_card {
-      _ = game.enter("yes")
-    } else {
-      is_bluff = game.secret(0).is_bluff()
-      printed.append(game.enter(if is_bluff { "1 big" } else { "1" }).map(line => "{line.trim()}"))
-    }
+    is_bluff =
+      sitting.is_your_line() and sitting.night().real_word(0) != sitting.night().line().word
+    printed.append(sitting.play_line("yes", card: if is_bluff { "1 big" } else { "1" }))
   }
 
-  expect printed.join(" ").contains("You, juvenile. Signs big when lying.")
+  expect flattened(printed).contains("You, juvenile. Signs big when lying.")
 }
 
 // Decides from the printed lines alone whether to demand a friend's mitten.
 fn is_suspicious(printed: [Text], reads_guide: Bool) -> Bool {
-  screen = printed.join(" ").words().list().join(" ")
+  screen = flattened(printed)
   sign = screen.split_text(" claims ").last() else panic("a split has a last part")
   needed = words.Handshape.all.first_where(shape => sign.contains(": a {shape.name},"))
     else panic("the claim names no handshape")
@@ -445,12 +456,12 @@ fn is_suspicious(printed: [Text], reads_guide: Bool) -> Bool {
 fn nights_won(reads_guide: Bool) -> Int {
   var wins = 0
   for seed in 0..40 {
-    var page = Page.new(), game = Game.new(seed, edit page), printed = page.lines
+    var sitting = Sitting(seed), printed = sitting.opening
     for _ in 0..5 {
       for _ in 0..16 {
-        printed = game.enter(
-          if game.phase is :your_card {
-            "{friends.choose_card(game.night.view(:you)) + 1}"
+        printed = sitting.enter(
+          if sitting.is_your_line() {
+            "{friends.choose_card(sitting.night().view(:you)) + 1}"
           } else if is_suspicious(printed, reads_guide) {
             "off"
           } else {
@@ -459,8 +470,8 @@ fn nights_won(reads_guide: Bool) -> Int {
         )
       }
 
-      if game.night.warmest() == [Seat.you] { wins += 1 }
-      printed = game.enter("yes")
+      if sitting.night().warmest() == [Seat.you] { wins += 1 }
+      printed = sitting.enter("yes")
     }
   }
 
@@ -473,28 +484,28 @@ test "the tells are worth learning, but don't make winning certain" {
 }
 
 test "the teapot is explained, even on the player's own line" {
-  var game = start(11), printed = List<Text>()
-  for _ in 0..15 {
-    printed = game.enter(if game.phase is :your_card { "1" } else { "" })
-  }
+  var sitting = Sitting(11), printed = List<Text>()
+  for _ in 0..15 { printed = sitting.play_line("") }
 
   expect printed.has("In mittens, it could just as well be bath, cannon or trombone.")
 }
 
 // What the referee expects to read from the start of a line, or from the end of the joke.
-fn Game.next_screen(self, edit referee: Referee) -> Text {
-  hand = @night.hand(:you)
-  screen = match @phase {
-    :your_card => referee.claim_screen(hand, [])
-    :your_demand(sign) => referee.claim_screen(hand, sign.gestures)
-    :another_night | :gone_home => referee.end_night(@fieldwork.habits)
+fn Sitting.next_screen(self, edit referee: Referee) -> Text {
+  hand = @night().hand(:you)
+  screen = if @friends_sign() is some(sign) {
+    referee.claim_screen(hand, sign.gestures)
+  } else if @is_your_line() {
+    referee.claim_screen(hand, [])
+  } else {
+    referee.end_night(@fieldwork().habits)
   }
 
   flattened([screen, referee.question(hand)])
 }
 
-fn Game.look_around(edit self, referee: Referee) {
-  question = referee.question(@night.hand(:you))
+fn Sitting.look_around(edit self, referee: Referee) {
+  question = referee.question(@night().hand(:you))
   expect flattened(@enter("joke")) == flattened([referee.retelling(), question])
   expect flattened(@enter("guide")) == flattened([referee.field_guide(), question])
   expect flattened(@enter("winter")) == flattened([referee.winter(), question])
@@ -502,13 +513,13 @@ fn Game.look_around(edit self, referee: Referee) {
 }
 
 // Makes a random move. The referee only takes the game's word for which friend made a demand.
-fn Game.play_refereed_line(edit self, edit referee: Referee, edit whims: Rng) {
-  hand = @night.hand(referee.signer())
-  (sign, typed) = if @phase is :your_demand(theirs) {
+fn Sitting.play_refereed_line(edit self, edit referee: Referee, edit whims: Rng) {
+  hand = @night().hand(referee.signer())
+  (sign, typed) = if @friends_sign() is some(theirs) {
     (copy theirs, if whims.below(3) == 0 { "off" } else { "" })
   } else {
     (slot, manner) = (whims.below(3), if whims.below(2) == 0 { Gesture.big } else { :deadpan })
-    (Sign { slot, gestures: [manner] }, "{slot + 1}{if manner == :big { " big" } else { "" }}")
+    (FaceDown { slot, gestures: [manner] }, "{slot + 1}{if manner == :big { " big" } else { "" }}")
   }
 
   printed = flattened(@enter(typed))
@@ -520,22 +531,24 @@ fn Game.play_refereed_line(edit self, edit referee: Referee, edit whims: Rng) {
 
 // Plays five nights, checks every word that follows the introduction, and returns the winners.
 fn refereed_sitting(seed: Int) -> List<List<Seat>> {
-  var page = Page.new(), game = Game.new(seed, edit page), whims = random.stream(seed, 1)
-  var referee = Referee.new(game.fieldwork.habits, game.night.joke), winners = List<List<Seat>>()
-  (_, opening) = flattened(page.lines).cut_text("Type help at any time. ")
-  expect (opening else "") == "{referee.opening()} {game.next_screen(edit referee)}"
+  var sitting = Sitting(seed), whims = random.stream(seed, 1)
+  var referee = Referee.new(sitting.fieldwork().habits, sitting.night().joke)
+  var winners = List<List<Seat>>()
+  first_joke = jokes.saga.find(sitting.night().joke) else panic("that joke isn't in the saga")
+  (_, opening) = flattened(sitting.opening).cut_text("Type help at any time. ")
+  expect (opening else "") == "{referee.opening()} {sitting.next_screen(edit referee)}"
 
   for night in 1..=5 {
     for _ in 0..16 {
-      if whims.below(8) == 0 { game.look_around(referee) }
-      game.play_refereed_line(edit referee, edit whims)
+      if whims.below(8) == 0 { sitting.look_around(referee) }
+      sitting.play_refereed_line(edit referee, edit whims)
     }
 
-    game.look_around(referee)
+    sitting.look_around(referee)
     winners.push(referee.winners())
-    referee.start_night(jokes.saga[(game.first_joke + night) % 4])
-    printed = flattened(game.enter("yes"))
-    expect printed == "{referee.opening()} {game.next_screen(edit referee)}"
+    referee.start_night(jokes.saga[(first_joke + night) % 4])
+    printed = flattened(sitting.enter("yes"))
+    expect printed == "{referee.opening()} {sitting.next_screen(edit referee)}"
   }
 
   winners
@@ -550,26 +563,24 @@ test "the heater goes to the right player, whoever wins, and is shared in a tie"
 }
 
 test "a sitting can start with any joke" {
-  expect Set.of(List.filled_by(40, seed => start(seed).night.joke.title)).size == 4
+  expect Set.of(List.filled_by(40, seed => Sitting(seed).night().joke.title)).size == 4
 }
 
 test "each night has a fresh deal" {
-  var game = start(1), deals = Set<List<cards.Hand>>()
+  var sitting = Sitting(1), deals = Set<List<cards.Hand>>()
   for _ in 0..9 {
-    expect deals.add(Seat.all.map(seat => game.night.hand(seat)))
-    for _ in 0..16 {
-      _ = game.enter(if game.phase is :your_card { "1" } else { "" })
-    }
+    expect deals.add(Seat.all.map(seat => sitting.night().hand(seat)))
+    _ = sitting.play_joke("")
 
-    expect deals.add(Seat.all.map(seat => game.night.hand(seat)))
-    _ = game.enter("yes")
+    expect deals.add(Seat.all.map(seat => sitting.night().hand(seat)))
+    _ = sitting.enter("yes")
   }
 }
 
 // A fair deal puts a handshape in a slot 1 time in 4, and in a hand 340 times in 560. Each margin
 // is over four standard deviations.
 test "the deal favors no seat, slot or handshape, and doesn't look at the joke" {
-  nights = List.filled_by(4000, seed => start(seed).night)
+  nights = List.filled_by(4000, seed => Sitting(seed).night())
   for seat in Seat.all {
     for slot in 0..3 {
       for shape in words.Handshape.all {
@@ -585,9 +596,9 @@ test "the deal favors no seat, slot or handshape, and doesn't look at the joke" 
 }
 
 test "winter is shown between blank lines, and then the question is asked again" {
-  var game = start(11)
-  for line in ["", "", "", "1", "off"] { _ = game.enter(line) }
-  expect game.enter("winter") == [
+  var sitting = Sitting(11)
+  _ = sitting.enter_all("\n\n\n1\noff\n")
+  expect sitting.enter("winter") == [
     "",
     "Heater nights: Ines 0, Kofi 0, Bea 0, You 0.",
     "Times read: Ines 0, Kofi 0, Bea 0.",

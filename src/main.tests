@@ -4,6 +4,7 @@ import server/scenarios {
   CommandResult, becomes_true, read_file, run_command, start_command, write_file,
 }
 import system { FakeDisk, FakeEnv, FakeLog, FakeStdin }
+import ./game { Sitting }
 
 fn with_game(scene: fn()) { scenarios.run(main, autostart: false, scene) }
 
@@ -57,14 +58,14 @@ test "the program prints just what one game says, and the end of the input is qu
   later: List<Typed>,
 ) with scenarios {
   lines = "{whole_night}yes\n{whole_night}".lines() + later.map(typed => text_of(typed))
-  var page = Page.new(), game = Game.new(seed, edit page)
-  for line in lines { game.respond(commands.parse(line), edit page) }
-  game.respond(:quit, edit page)
+  var sitting = Sitting(seed)
+  answers = lines.flat_map(line => sitting.enter(line)) + sitting.enter("quit")
+  said = sitting.opening + answers
 
   ending = each("\n", "\r\n")
   with_game(() => {
     run = run_command("--seed {seed}", input: "{lines.join(ending)}{ending}")
-    expect run.exit_code == 0 and run.stderr == "" and run.stdout == "{page.lines.join("\n")}\n"
+    expect run.exit_code == 0 and run.stderr == "" and run.stdout == "{said.join("\n")}\n"
   })
 }
 
@@ -555,14 +556,13 @@ test "wherever output is lost, the save goes no further than the command that it
   lines = whole_night.lines() + later.map(typed => text_of(typed))
 
   // For each line that's printed, the save that goes with it. The goodbye keeps the last one.
-  var page = Page.new(), game = Game.new(seed, edit page), saved = List<List<u8>>()
-  saved.grow_to(page.lines.size, saves.encode(game))
+  var sitting = Sitting(seed), saved = List.filled(sitting.opening.size, saves.encode(sitting.game))
   for line in lines {
-    game.respond(commands.parse(line), edit page)
-    saved.grow_to(page.lines.size, saves.encode(game))
+    printed = sitting.enter(line)
+    saved.grow_by(printed.size, saves.encode(sitting.game))
   }
 
-  saved.push(saves.encode(game))
+  saved.push(saves.encode(sitting.game))
   room = each(0, Int(cut) % saved.size, saved.size - 1)
   (exit_code, errors) = run_cramped("--seed {seed} --save stop.sav", lines, room)
   expect io.read("stop.sav") == saved[room]
