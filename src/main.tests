@@ -1,10 +1,10 @@
 // These tests run the real main on a simulated machine.
-import crc
 import server/scenarios {
   CommandResult, becomes_true, read_file, run_command, start_command, write_file,
 }
 import system { FakeDisk, FakeEnv, FakeLog, FakeStdin }
 import ./game { Sitting }
+import ./transcripts { replay }
 
 fn with_game(scene: fn()) { scenarios.run(main, autostart: false, scene) }
 
@@ -361,24 +361,15 @@ test "on a full disk, a look still works, but a move's result isn't shown" with 
   })
 }
 
-// Plays the lines, which are between commas, and returns what's printed. The checksum is of the
-// whole output that the owner asked for.
-fn transcript(arguments: Str, lines: Str, checksum: u32) -> Text {
-  run = run_command(arguments, input: "{lines.replace(",", "\n")}\n")
-  expect run.exit_code == 0 and crc.crc32(0, run.stdout) == checksum
-  run.stdout
-}
-
-// The entries in that transcript that were announced as worked out.
-fn worked_out(arguments: Str, lines: Str, checksum: u32) -> List<Text> {
-  announcements = transcript(arguments, lines, checksum).replace("\n    ", " ").lines()
+// The entries in these lines that were announced as worked out.
+fn worked_out(printed: Str) -> List<Text> {
+  announcements = printed.replace("\n    ", " ").lines()
   announcements.filter_map(line => line.strip_prefix("  + By elimination: ").map(rest => "{rest}"))
 }
 
 test "the fourth habit can be Ines's eyebrows, or replace a pencil entry" with scenarios {
-  lines = "off,off,off,1,off,guide,off,off,1,,off,off,1,off,winter,quit"
   with_game(() => {
-    expect worked_out("--seed 4", lines, 0xaea57e3b) == [
+    expect worked_out(replay("eyebrows_by_elimination.txt")) == [
       "Ines, winter plumage. Raises her eyebrows early when holding nothing.",
       "Bea, at roost. Shifts her mint to the other cheek for no reason but the cold.",
     ]
@@ -386,27 +377,24 @@ test "the fourth habit can be Ines's eyebrows, or replace a pencil entry" with s
 }
 
 test "a friend's demand can settle a gesture that's never been seen" with scenarios {
-  lines = "off,off,off,1,off,off,,1,off,off,off,1,,guide,quit"
   with_game(() => {
-    expect worked_out("--seed 127", lines, 0x8e296552)
+    expect worked_out(replay("unseen_by_elimination.txt"))
       == ["Ines, display posture. Rocks back on one heel when telling the truth."]
   })
 }
 
 test "the handshape tell waits for its gesture, even across a save" with scenarios {
-  lines = "off,off,off,1,off,off,,1,,off,guide,quit"
   with_game(() => {
-    expect worked_out("--seed 623 --save kofi.sav", lines, 0x92c319e6).is_empty()
-    expect worked_out("--save kofi.sav", ",1,,,guide,winter,quit", 0xc129b829) == [
+    expect worked_out(replay("handshape_tell_waits.txt")).is_empty()
+    expect worked_out(replay("handshape_tell_is_seen.txt")) == [
       "Kofi, distinguishing marks. Signs with a lot of elbow when there's a fist in the mitten.",
     ]
   })
 }
 
 test "an entry by elimination is shown by its gesture, and leaves in a moult" with scenarios {
-  lines = "{"off,off,off,1,".repeat(4)}guide,winter,no"
   with_game(() => {
-    expect worked_out("--seed 3804", lines, 0xacf25cbb) == [
+    expect worked_out(replay("elimination_then_moult.txt")) == [
       "Kofi, at roost. Glances up the road for the bus for no reason but the cold.",
       "Bea, display posture. Edges out of the lamplight when telling the truth.",
     ]
@@ -510,9 +498,8 @@ test "one no too many only brings the question again" with scenarios {
 }
 
 test "no, n and pass wait after the joke, and still let a friend's line go" with scenarios {
-  lines = "{"off,off,off,1,".repeat(4)}n,no,pass,winter,yes,n,no,1,pass,quit"
   with_game(() => {
-    printed = transcript("--seed 11", lines, 0x71019773)
+    printed = replay("no_after_the_joke.txt")
     expect printed.contains("Same stop tomorrow? (yes, or quit to walk home)\n".repeat(4))
     expect printed.cut_text("=== Night 2: ").1?.contains("--- Line 5, ") == true
   })
@@ -575,19 +562,13 @@ test "without a save, the game reads on when its output is lost"
   expect run_cramped("--seed 11", whole_night.lines(), 0) == (0, [])
 }
 
-// Leaves a save of seed 11 at the end of night 4, and checks that those nights play as they did.
-fn save_after_four_nights() {
-  nights = [",,,1,", ",,1,,", ",1,,,", "1,,,,"].map(round => round.repeat(4))
-  _ = transcript("--seed 11 --save stop.sav", "{nights.join("yes,")}quit", 0x23486e30)
-}
-
 test "on night 5 the first joke comes back, and you have other lines of it" with scenarios {
   with_game(() => {
-    save_after_four_nights()
-    begun = transcript("--save stop.sav", "n,yes,,,1,quit", 0xb0470931)
+    _ = replay("first_four_nights.txt")
+    begun = replay("night_5_begins.txt")
     expect begun.contains("=== Night 5: The Quiet Tenant ===")
     expect begun.contains("Your line. LANDLORD")
-    ended = transcript("--save stop.sav", "{",,,1,".repeat(3)},no,y,quit", 0xa193870a)
+    ended = replay("night_5_ends.txt")
     expect ended.contains("Ines claims TEAPOT") and ended.contains("Bea claims CROWN")
   })
 }
@@ -600,9 +581,7 @@ test "an older save finishes its night as it was seated, and then goes by the ta
     with scenarios {
   with_game(() => {
     write_file("old.sav", save_in_night_5)
-
-    // This checksum is of what that version went on to print, with today's last question.
-    ended = transcript("--save old.sav", "{",,,1,".repeat(3)}quit", 0xa7a07ee2)
+    ended = replay("older_night_5_ends.txt")
     expect ended.contains("Your line. TEAPOT")
     next = run_command("--save old.sav", input: "yes\n{"\n1\n\n\n".repeat(4)}").stdout
     expect next.contains("=== Night 6: ") and next.contains("Kofi claims TRACTOR")
