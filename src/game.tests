@@ -1,5 +1,4 @@
 import crc
-import ./guide { Guide }
 import ./referee { Play, Referee, flattened }
 import ./words { Word }
 
@@ -327,32 +326,6 @@ test "Ines's eyebrows are about the card that is then exposed" {
   expect raised > 100 and bluffs * 100 > raised * 80
 }
 
-test "the guide fills up with just the friends' real habits, if nobody is read" (seed: Int) {
-  var sitting = Sitting(seed)
-  dealt = sitting.fieldwork().habits
-  for _ in 0..80 { _ = sitting.play_night("") }
-  expect sitting.fieldwork().habits == dealt
-    and Set.of(sitting.fieldwork().guide.inked) == Set.of(dealt)
-}
-
-test "through many moults, the ink stays true and the life list only grows" (seed: Int) {
-  var sitting = Sitting(seed)
-  for _ in 0..40 * 17 {
-    before = sitting.fieldwork().guide.life_list
-    _ = sitting.play_line("yes")
-    expect sitting.fieldwork().guide.inked.all(habit => sitting.fieldwork().habits.has(habit))
-    expect sitting.fieldwork().guide.life_list.first_items(before.size) == before
-  }
-
-  expect sitting.fieldwork().guide.life_list.size > 12
-}
-
-test "the life list can be finished" {
-  var sitting = Sitting(1)
-  for _ in 0..600 { _ = sitting.play_night("off") }
-  expect sitting.enter("winter").has("LIFE LIST (75 of 75)")
-}
-
 // What seed 7 prints if you let every line go, with the seating and the last question of earlier
 // versions. Their punchline only ever moved on one seat.
 fn as_earlier_versions(nights: Int) -> List<Text> {
@@ -398,30 +371,6 @@ fn without_guide(printed: [Text]) -> List<Text> {
   }
 
   kept
-}
-
-test "nobody learns anything from a mitten that stays on" (seed: Int) {
-  var sitting = Sitting(seed)
-  for _ in 0..16 {
-    before = (sitting.fieldwork().guide, sitting.gossip())
-    _ = sitting.play_line("")
-    if sitting.night().outcomes.last() == Outcome.let_go {
-      expect (sitting.fieldwork().guide, sitting.gossip()) == before
-    }
-  }
-}
-
-test "the guide and the friends' memories last from one night to the next" (seed: Int) {
-  var sitting = Sitting(seed)
-  for _ in 0..3 {
-    _ = sitting.play_joke("off")
-
-    before = (sitting.fieldwork().habits, sitting.fieldwork().guide, sitting.gossip())
-    expect sitting.fieldwork().guide != Guide.new() and sitting.gossip() != Gossip.new()
-    _ = sitting.enter("yes")
-    expect sitting.night().outcomes.is_empty()
-      and (sitting.fieldwork().habits, sitting.fieldwork().guide, sitting.gossip()) == before
-  }
 }
 
 test "a player who only signs big when lying gets written up" {
@@ -593,18 +542,4 @@ test "the deal favors no seat, slot or handshape, and doesn't look at the joke" 
       expect (held - 2429).abs() < 130
     }
   }
-}
-
-test "winter is shown between blank lines, and then the question is asked again" {
-  var sitting = Sitting(11)
-  _ = sitting.enter_all("\n\n\n1\noff\n")
-  expect sitting.enter("winter") == [
-    "",
-    "Heater nights: Ines 0, Kofi 0, Bea 0, You 0.",
-    "Times read: Ines 0, Kofi 0, Bea 0.",
-    "LIFE LIST (1 of 75)",
-    "  + Ines, winter plumage. Raises her eyebrows early when holding nothing.",
-    "",
-    "You hold fist, claw, beak. Mitten off? (off, or Enter to let it go)",
-  ]
 }

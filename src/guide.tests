@@ -1,6 +1,6 @@
 const eyebrows = Habit { gesture: :eyebrows, meaning: :holding_nothing }
-const bluff = Secret { hand: [:flat, :fist, :claw], card: :fist, needed: :beak }
-const truth = Secret { hand: [:beak, :fist, :claw], card: :beak, needed: :beak }
+pub const bluff = Secret { hand: [:flat, :fist, :claw], card: :fist, needed: :beak }
+pub const truth = Secret { hand: [:beak, :fist, :claw], card: :beak, needed: :beak }
 
 expect entry(eyebrows) == "Ines, winter plumage. Raises her eyebrows early when holding nothing."
 

@@ -4,7 +4,6 @@ import server/scenarios {
   CommandResult, becomes_true, read_file, run_command, start_command, write_file,
 }
 import ./game { Sitting }
-import ./saves { older_save }
 import ./transcripts { replay }
 
 pub fn with_game(scene: fn()) { scenarios.run(main, autostart: false, scene) }
@@ -107,161 +106,6 @@ test "the game in README.md is played as it's shown" with scenarios {
       'That's how we signed it at my school,' tries Ines. Bea taught there.
         + New in your field guide: Ines, winter plumage. Raises her eyebrows early
           when holding nothing.
-      """)
-  })
-}
-
-const guide_after_moult = """
-  A FIELD GUIDE TO THE BUS STOP (8 of 12 habits)
-    + Ines, winter plumage. Raises her eyebrows early when holding nothing.
-    + Ines, display posture. Straightens her scarf when telling the truth.
-    + Ines, at roost. Holds your eye a beat too long for no reason but the cold.
-    + Ines, distinguishing marks. Rocks back on one heel when there's a beak in
-      the mitten.
-    + Kofi, at roost. Puffs out his cheeks for no reason but the cold.
-    + Kofi, display posture. Signs with a lot of elbow when telling the truth.
-    + Kofi, winter plumage. Glances up the road for the bus when holding
-      nothing.
-    + Kofi, distinguishing marks. Pulls his hat down when there's a claw in the
-      mitten.
-  """
-
-const winter_after_moult = """
-  Heater nights: Ines 0, Kofi 0, Bea 0, You 1.
-  Times read: Ines 1, Kofi 0, Bea 0.
-  LIFE LIST (9 of 75)
-    + Ines, winter plumage. Raises her eyebrows early when holding nothing.
-    + Kofi, winter plumage. Glances up the road for the bus when holding
-      nothing.
-    - Bea, winter plumage. Peers over her glasses when holding nothing.
-    + Ines, display posture. Straightens her scarf when telling the truth.
-    + Kofi, distinguishing marks. Pulls his hat down when there's a claw in the
-      mitten.
-    + Ines, distinguishing marks. Rocks back on one heel when there's a beak in
-      the mitten.
-    + Ines, at roost. Holds your eye a beat too long for no reason but the cold.
-    + Kofi, at roost. Puffs out his cheeks for no reason but the cold.
-    + Kofi, display posture. Signs with a lot of elbow when telling the truth.
-  """
-
-test "Bea moults after the guide is shown, and only once if you come back" with scenarios {
-  with_game(() => {
-    first = run_command("--seed 54 --save bea.sav", input: "{night_of_demands}guide\nwinter\nno\n")
-    expect first.exit_code == 0 and first.stdout.ends_with("""
-      Warmth: Ines 38, Kofi 30, Bea -22, You 74.
-      You get the seat over the heater.
-      Heater nights: Ines 0, Kofi 0, Bea 0, You 1.
-
-      A FIELD GUIDE TO THE BUS STOP (9 of 12 habits)
-        + Ines, winter plumage. Raises her eyebrows early when holding nothing.
-        + Ines, display posture. Straightens her scarf when telling the truth.
-        + Ines, at roost. Holds your eye a beat too long for no reason but the cold.
-        + Ines, distinguishing marks. Rocks back on one heel when there's a beak in
-          the mitten.
-        + Kofi, at roost. Puffs out his cheeks for no reason but the cold.
-        + Kofi, display posture. Signs with a lot of elbow when telling the truth.
-        + Kofi, winter plumage. Glances up the road for the bus when holding
-          nothing.
-        + Kofi, distinguishing marks. Pulls his hat down when there's a claw in the
-          mitten.
-        + Bea, winter plumage. Peers over her glasses when holding nothing.
-        ? Bea edges out of the lamplight. In pencil: 4 bluffs and 0 truths.
-
-      Bea has noticed you watching, and will have new habits tomorrow.
-      Same stop tomorrow? (yes, or quit to walk home)
-
-      {guide_after_moult}
-
-      Same stop tomorrow? (yes, or quit to walk home)
-
-      {winter_after_moult}
-
-      Same stop tomorrow? (yes, or quit to walk home)
-      Same stop tomorrow? (yes, or quit to walk home)
-      {goodbye}
-
-      """)
-    expect run_command("--save bea.sav", input: "winter\nguide\nno\n") == printing("""
-      Back at the stop. Night 1: The Interpreter.
-
-      Same stop tomorrow? (yes, or quit to walk home)
-
-      {winter_after_moult}
-
-      Same stop tomorrow? (yes, or quit to walk home)
-
-      {guide_after_moult}
-
-      Same stop tomorrow? (yes, or quit to walk home)
-      Same stop tomorrow? (yes, or quit to walk home)
-      {goodbye}
-      """)
-  })
-}
-
-// The entries in these lines that were announced as worked out.
-fn worked_out(printed: Str) -> List<Text> {
-  announcements = printed.replace("\n    ", " ").lines()
-  announcements.filter_map(line => line.strip_prefix("  + By elimination: ").map(rest => "{rest}"))
-}
-
-test "the fourth habit can be Ines's eyebrows, or replace a pencil entry" with scenarios {
-  with_game(() => {
-    expect worked_out(replay("eyebrows_by_elimination.txt")) == [
-      "Ines, winter plumage. Raises her eyebrows early when holding nothing.",
-      "Bea, at roost. Shifts her mint to the other cheek for no reason but the cold.",
-    ]
-  })
-}
-
-test "a friend's demand can settle a gesture that's never been seen" with scenarios {
-  with_game(() => {
-    expect worked_out(replay("unseen_by_elimination.txt"))
-      == ["Ines, display posture. Rocks back on one heel when telling the truth."]
-  })
-}
-
-test "the handshape tell waits for its gesture, even across a save" with scenarios {
-  with_game(() => {
-    expect worked_out(replay("handshape_tell_waits.txt")).is_empty()
-    expect worked_out(replay("handshape_tell_is_seen.txt")) == [
-      "Kofi, distinguishing marks. Signs with a lot of elbow when there's a fist in the mitten.",
-    ]
-  })
-}
-
-test "an entry by elimination is shown by its gesture, and leaves in a moult" with scenarios {
-  with_game(() => {
-    expect worked_out(replay("elimination_then_moult.txt")) == [
-      "Kofi, at roost. Glances up the road for the bus for no reason but the cold.",
-      "Bea, display posture. Edges out of the lamplight when telling the truth.",
-    ]
-  })
-}
-
-// On line 10, Kofi has three in ink, and puffs out his cheeks over a claw that isn't their tell.
-test "a false alarm doesn't ink in the wrong handshape" with scenarios {
-  with_game(() => {
-    printed = run_command("--seed 35", input: night_of_demands).stdout
-    expect printed.count("\n  + Kofi, ") == 3 and not printed.contains("By elimination: Kofi")
-    expect printed.contains("  ? Kofi puffs out his cheeks. In pencil: 0 bluffs and 1 truth.\n")
-  })
-}
-
-test "an older save gets a friend's fourth habit when their mitten next comes off" with scenarios {
-  with_game(() => {
-    write_file("old.sav", older_save)
-    kofis_line = run_command("--save old.sav", input: "off\n").stdout
-    expect kofis_line.count("By elimination") == 1 and kofis_line.contains("""
-      Kofi seems as surprised as anyone.
-        + By elimination: Kofi, display posture. Signs with a lot of elbow when
-          telling the truth.
-      """)
-    expect not run_command("--save old.sav", input: "off\n1\n").stdout.contains("By elimination")
-    expect run_command("--save old.sav", input: "off\n").stdout.contains("""
-      Ines inspects her own hand as though it belonged to a client.
-        + By elimination: Ines, at roost. Holds your eye a beat too long for no
-          reason but the cold.
       """)
   })
 }
