@@ -1,3 +1,5 @@
+import ./game { Sitting, at_your_line }
+
 test parse {
   ""                     => :blank
   " \t"                  => :blank
@@ -122,4 +124,22 @@ test "no line but quit is read as quit" (other: Text) {
   for line in known_lines().flat_map(known => typos_of(known) + [known]) + [other] {
     expect (parse(line) == :quit) == (line.trim().lower_ascii() == "quit")
   }
+}
+
+test "missing the 1 doesn't end the sitting" {
+  var sitting = at_your_line(3)
+  _ = sitting.enter("q")
+  expect sitting.state() == at_your_line(3).state()
+}
+
+test "half of a no doesn't demand the mitten" {
+  var sitting = Sitting(3)
+  _ = sitting.enter("o")
+  expect sitting.state() == Sitting(3).state()
+}
+
+test "asking to see a sign again doesn't demand the mitten" {
+  var sitting = Sitting(3)
+  _ = sitting.enter("again")
+  expect sitting.state() == Sitting(3).state()
 }

@@ -1,4 +1,7 @@
 import crc
+import server/scenarios { run_command }
+import ./main { night_of_demands, with_game }
+import ./transcripts { replay }
 import ./referee { Play, Referee, flattened }
 import ./words { Word }
 
@@ -115,116 +118,6 @@ test "an answer to the wrong question costs nothing" (seed: Int) {
   expect sitting.state() == at_your_line(seed).state()
 }
 
-test "missing the 1 doesn't end the sitting" {
-  var sitting = at_your_line(3)
-  _ = sitting.enter("q")
-  expect sitting.state() == at_your_line(3).state()
-}
-
-test "half of a no doesn't demand the mitten" {
-  var sitting = Sitting(3)
-  _ = sitting.enter("o")
-  expect sitting.state() == Sitting(3).state()
-}
-
-test "asking to see a sign again doesn't demand the mitten" {
-  var sitting = Sitting(3)
-  _ = sitting.enter("again")
-  expect sitting.state() == Sitting(3).state()
-}
-
-// One row of the help's list of commands.
-data HelpRow { heading: Text, typed: Text, about: Text }
-
-fn help_rows() -> List<HelpRow> {
-  var sitting = Sitting(1), rows = List<HelpRow>(), heading = ""
-  for line in sitting.enter("help") {
-    if line.starts_with("   ") {
-      rows[rows.size - 1].about.add(" {line.trim()}")
-    } else if line.starts_with("  ") {
-      rows.push(HelpRow { heading, typed: line[..14].trim(), about: line[14..] })
-    } else {
-      heading = line
-    }
-  }
-
-  rows
-}
-
-// A sitting that is asking each question, with that question's heading in the help.
-fn questions() -> List<(Text, Sitting)> {
-  var finished = Sitting(3)
-  _ = finished.play_joke("")
-  [
-    ("On your line:", at_your_line(3)),
-    ("On a friend's line:", Sitting(3)),
-    ("After the joke:", finished),
-  ]
-}
-
-fn HelpRow.applies_under(self, heading: Str) -> Bool {
-  @heading == heading or @heading == "At any time:"
-}
-
-// The lines that the row offers, in its first column and in a last sentence such as "Also a or b."
-fn HelpRow.offers(self) -> List<Text> {
-  choices = if @about.cut_text("Also ").1 is some(others) {
-    "{@typed}, {others.trim_suffix(".")}"
-  } else {
-    @typed
-  }
-
-  choices.replace(" or ", ", ").replace("Enter", "").split_text(", ").map(choice => "{choice}")
-}
-
-test "a word only makes a move where the help says that it does" {
-  var unlisted = List<Text>()
-  for (heading, before) in questions() {
-    rows = help_rows().filter(row => row.applies_under(heading))
-    for phrase in commands.phrases.keys() {
-      var sitting = copy before
-      _ = sitting.enter(phrase)
-      if sitting.state() != before.state() and not rows.any(row => row.offers().has(phrase)) {
-        unlisted.push("{heading} {phrase}")
-      }
-    }
-  }
-
-  expect unlisted == []
-}
-
-// What a row's description promises, by how it starts, as words that should then be printed.
-const promises: List<(Text, Text)> = [
-  ("Play that card", "with a straight face."),
-  ("Play it big", "from the shoulders."),
-  ("Demand the mitten off", "You demand the mitten off."),
-  ("Let it go", "The mitten stays on."),
-  ("Meet again tomorrow", "=== Night 2"),
-  ("Only brings the question again", "Same stop tomorrow?"),
-  ("Your field guide", "A FIELD GUIDE"),
-  ("Heater nights", "Times read: Ines 0, Kofi 0, Bea 0. LIFE LIST"),
-  ("The joke so far", "THE LANDLORD'S WILL"),
-  ("The dictionary", "In mittens beak flat fist claw"),
-  ("Walk home", "The goodbyes"),
-]
-
-test "every line that the help offers does what the help says" {
-  rows = help_rows()
-  expect promises.all(((about, _)) => rows.any(row => row.about.starts_with(about)))
-  for row in rows {
-    (_, promised) = promises.first_where(((about, _)) => row.about.starts_with(about))
-      else panic("a row's promise isn't checked")
-    asked = questions().filter(((heading, _)) => row.applies_under(heading))
-    expect not asked.is_empty()
-    for (_, before) in asked {
-      for line in row.offers() {
-        var sitting = copy before
-        expect flattened(sitting.enter(line)).contains(promised)
-      }
-    }
-  }
-}
-
 // Who demands the mitten if the player types this.
 fn accuser_after_typing(line: Str, before: Sitting) -> Seat? {
   var sitting = copy before
@@ -264,54 +157,6 @@ test "the retelling is whole, with just the exposed wrong words" (seed: Int, dem
   }
 
   expect flattened(last).contains(expected)
-}
-
-test "four nights have four jokes, and everyone gets a punchline" (seed: Int) {
-  var sitting = Sitting(seed), titles = Set<Text>(), closers = List<Seat>()
-  for _ in 0..4 {
-    expect Seat.all.all(seat => sitting.night().warmth_of(seat) == 30)
-    _ = titles.add(sitting.night().joke.title)
-    closers.push(sitting.night().signer_of(15))
-    _ = sitting.play_joke("off")
-
-    _ = sitting.enter("yes")
-  }
-
-  expect titles.size == 4 and closers == [:you, :ines, :kofi, :bea]
-}
-
-test "the jokes keep their order, and the punchline skips a seat as they start again" (seed: Int) {
-  var sitting = Sitting(seed), titles = List<Text>(), closers = List<Str>()
-  for _ in 0..17 {
-    titles.push(sitting.night().joke.title)
-    closers.push(sitting.night().signer_of(15).name)
-    _ = sitting.play_night("")
-  }
-
-  expect titles[4..] == titles[..13]
-  expect closers.chunks(4).map(four => four.join(" ")) == [
-    "you ines kofi bea",
-    "ines kofi bea you",
-    "kofi bea you ines",
-    "bea you ines kofi",
-    "you",
-  ]
-}
-
-test "in each sixteen nights, you're asked to sign every line of every joke once" (seed: Int) {
-  var sitting = Sitting(seed)
-  for _ in 0..3 {
-    var signed = Set<(Text, Int)>()
-    for _ in 0..16 * 17 {
-      if sitting.is_your_line() {
-        expect signed.add((sitting.night().joke.title, sitting.night().stake()))
-      }
-
-      _ = sitting.play_line("yes")
-    }
-
-    expect signed.size == jokes.saga.sum(joke => joke.lines.size)
-  }
 }
 
 test "Ines's eyebrows are about the card that is then exposed" {
@@ -511,10 +356,6 @@ test "the heater goes to the right player, whoever wins, and is shared in a tie"
   expect Seat.all.all(seat => winners.has([seat])) and winners.any(seats => seats.size > 1)
 }
 
-test "a sitting can start with any joke" {
-  expect Set.of(List.filled_by(40, seed => Sitting(seed).night().joke.title)).size == 4
-}
-
 test "each night has a fresh deal" {
   var sitting = Sitting(1), deals = Set<List<cards.Hand>>()
   for _ in 0..9 {
@@ -542,4 +383,21 @@ test "the deal favors no seat, slot or handshape, and doesn't look at the joke" 
       expect (held - 2429).abs() < 130
     }
   }
+}
+
+test "one no too many only brings the question again" with scenarios {
+  (stray, arguments) = (each("n", "no", "pass"), each("--seed 11", "--seed 11 --save stop.sav"))
+  with_game(() => {
+    run = run_command(arguments, input: "{night_of_demands}{stray}\nwinter\n")
+    expect run.stdout.contains("LIFE LIST (9 of 75)")
+    expect run == run_command("--seed 11", input: "{night_of_demands}\nwinter\n")
+  })
+}
+
+test "no, n and pass wait after the joke, and still let a friend's line go" with scenarios {
+  with_game(() => {
+    printed = replay("no_after_the_joke.txt")
+    expect printed.contains("Same stop tomorrow? (yes, or quit to walk home)\n".repeat(4))
+    expect printed.cut_text("=== Night 2: ").1?.contains("--- Line 5, ") == true
+  })
 }

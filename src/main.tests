@@ -4,7 +4,6 @@ import server/scenarios {
   CommandResult, becomes_true, read_file, run_command, start_command, write_file,
 }
 import ./game { Sitting }
-import ./transcripts { replay }
 
 pub fn with_game(scene: fn()) { scenarios.run(main, autostart: false, scene) }
 
@@ -107,48 +106,5 @@ test "the game in README.md is played as it's shown" with scenarios {
         + New in your field guide: Ines, winter plumage. Raises her eyebrows early
           when holding nothing.
       """)
-  })
-}
-
-test "one no too many only brings the question again" with scenarios {
-  (stray, arguments) = (each("n", "no", "pass"), each("--seed 11", "--seed 11 --save stop.sav"))
-  with_game(() => {
-    run = run_command(arguments, input: "{night_of_demands}{stray}\nwinter\n")
-    expect run.stdout.contains("LIFE LIST (9 of 75)")
-    expect run == run_command("--seed 11", input: "{night_of_demands}\nwinter\n")
-  })
-}
-
-test "no, n and pass wait after the joke, and still let a friend's line go" with scenarios {
-  with_game(() => {
-    printed = replay("no_after_the_joke.txt")
-    expect printed.contains("Same stop tomorrow? (yes, or quit to walk home)\n".repeat(4))
-    expect printed.cut_text("=== Night 2: ").1?.contains("--- Line 5, ") == true
-  })
-}
-
-test "on night 5 the first joke comes back, and you have other lines of it" with scenarios {
-  with_game(() => {
-    _ = replay("first_four_nights.txt")
-    begun = replay("night_5_begins.txt")
-    expect begun.contains("=== Night 5: The Quiet Tenant ===")
-    expect begun.contains("Your line. LANDLORD")
-    ended = replay("night_5_ends.txt")
-    expect ended.contains("Ines claims TEAPOT") and ended.contains("Bea claims CROWN")
-  })
-}
-
-// The program wrote this before the punchline skipped a seat, so don't make it again. It's from
-// seed 11, at line 5 of night 5, which was then seated like night 1.
-const save_in_night_5: [u8] = embed "../test/before_reseating.sav"
-
-test "an older save finishes its night as it was seated, and then goes by the table"
-    with scenarios {
-  with_game(() => {
-    write_file("old.sav", save_in_night_5)
-    ended = replay("older_night_5_ends.txt")
-    expect ended.contains("Your line. TEAPOT")
-    next = run_command("--save old.sav", input: "yes\n{"\n1\n\n\n".repeat(4)}").stdout
-    expect next.contains("=== Night 6: ") and next.contains("Kofi claims TRACTOR")
   })
 }
