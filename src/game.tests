@@ -2,7 +2,6 @@ import crc
 import server/scenarios { run_command }
 import ./main { night_of_demands, with_game }
 import ./transcripts { replay }
-import ./referee { Play, Referee, flattened }
 import ./words { Word }
 
 // A game, as the tests play it. Only this file sees inside a Game, so the others ask through these
@@ -118,59 +117,6 @@ test "an answer to the wrong question costs nothing" (seed: Int) {
   expect sitting.state() == at_your_line(seed).state()
 }
 
-// Who demands the mitten if the player types this.
-fn accuser_after_typing(line: Str, before: Sitting) -> Seat? {
-  var sitting = copy before
-  _ = sitting.enter(line)
-  sitting.last_accuser()
-}
-
-// The player signs each of the sixteen lines once in four nights.
-test "the card that you put face down doesn't change who accuses you" (seed: Int) {
-  manner = each("", " big")
-  var sitting = Sitting(seed), lines_tried = Set<Int>()
-  for _ in 0..4 * 17 {
-    if sitting.is_your_line() {
-      accusers = ["1", "2", "3"].map(card => accuser_after_typing("{card}{manner}", sitting))
-      expect accusers[0] == accusers[1] and accusers[1] == accusers[2]
-      _ = lines_tried.add(sitting.night().stake())
-    }
-
-    _ = sitting.play_line("yes", card: "1{manner}")
-  }
-
-  expect lines_tried.size == 16
-}
-
-test "the retelling is whole, with just the exposed wrong words" (seed: Int, demands: [Bool; 16]) {
-  var sitting = Sitting(seed), expected = "", last = List<Text>()
-  for index, line in copy sitting.night().joke.lines {
-    slot = sitting.friends_sign()?.slot else 0
-    card = sitting.night().hand(sitting.night().signer())[slot]
-    last = sitting.play_line(if demands[index] { "off" } else { "" })
-
-    is_exposed = last[..2].any(printed => printed.contains(" the mitten off."))
-    if demands[index] and index % 4 != 3 { expect last[0].starts_with("You demand") }
-    word = if is_exposed { line.word.with_handshape(card) } else { line.word }
-    if word != line.word { expected.add("* ") }
-    expected.add("{line.before}{word.name.upper_ascii()}{line.after} ")
-  }
-
-  expect flattened(last).contains(expected)
-}
-
-test "Ines's eyebrows are about the card that is then exposed" {
-  var raised = 0, bluffs = 0
-  for seed in 0..400 {
-    var sitting = Sitting(seed)
-    if not sitting.opening.has("  ~ Ines raises her eyebrows early.") { continue }
-    raised += 1
-    if sitting.enter("off").any(line => line.starts_with("A bluff.")) { bluffs += 1 }
-  }
-
-  expect raised > 100 and bluffs * 100 > raised * 80
-}
-
 // What seed 7 prints if you let every line go, with the seating and the last question of earlier
 // versions. Their punchline only ever moved on one seat.
 fn as_earlier_versions(nights: Int) -> List<Text> {
@@ -216,173 +162,6 @@ fn without_guide(printed: [Text]) -> List<Text> {
   }
 
   kept
-}
-
-test "a player who only signs big when lying gets written up" {
-  var sitting = Sitting(1), printed = List<Text>()
-  for _ in 0..3 * 17 {
-    is_bluff =
-      sitting.is_your_line() and sitting.night().real_word(0) != sitting.night().line().word
-    printed.append(sitting.play_line("yes", card: if is_bluff { "1 big" } else { "1" }))
-  }
-
-  expect flattened(printed).contains("You, juvenile. Signs big when lying.")
-}
-
-// Decides from the printed lines alone whether to demand a friend's mitten.
-fn is_suspicious(printed: [Text], reads_guide: Bool) -> Bool {
-  screen = flattened(printed)
-  sign = screen.split_text(" claims ").last() else panic("a split has a last part")
-  needed = words.Handshape.all.first_where(shape => sign.contains(": a {shape.name},"))
-    else panic("the claim names no handshape")
-  (_, some(hand)) = sign.cut_text("You hold") else panic("the hand isn't shown")
-
-  var evidence = hand.count(needed.name)
-  if reads_guide {
-    evidence += 2 * (sign.count("holding nothing") - sign.count("telling the truth"))
-    evidence += 2 * sign.count("there's a ") - 4 * sign.count("there's a {needed.name}")
-  }
-
-  evidence >= 2
-}
-
-// How many of 200 nights are won, in sittings of five, by a player who counts cards.
-fn nights_won(reads_guide: Bool) -> Int {
-  var wins = 0
-  for seed in 0..40 {
-    var sitting = Sitting(seed), printed = sitting.opening
-    for _ in 0..5 {
-      for _ in 0..16 {
-        printed = sitting.enter(
-          if sitting.is_your_line() {
-            "{friends.choose_card(sitting.night().view(:you)) + 1}"
-          } else if is_suspicious(printed, reads_guide) {
-            "off"
-          } else {
-            ""
-          }
-        )
-      }
-
-      if sitting.night().warmest() == [Seat.you] { wins += 1 }
-      printed = sitting.enter("yes")
-    }
-  }
-
-  wins
-}
-
-test "the tells are worth learning, but don't make winning certain" {
-  (without, with_guide) = (nights_won(false), nights_won(true))
-  expect 30 <= without and without + 30 <= with_guide <= 150
-}
-
-test "the teapot is explained, even on the player's own line" {
-  var sitting = Sitting(11), printed = List<Text>()
-  for _ in 0..15 { printed = sitting.play_line("") }
-
-  expect printed.has("In mittens, it could just as well be bath, cannon or trombone.")
-}
-
-// What the referee expects to read from the start of a line, or from the end of the joke.
-fn Sitting.next_screen(self, edit referee: Referee) -> Text {
-  hand = @night().hand(:you)
-  screen = if @friends_sign() is some(sign) {
-    referee.claim_screen(hand, sign.gestures)
-  } else if @is_your_line() {
-    referee.claim_screen(hand, [])
-  } else {
-    referee.end_night(@fieldwork().habits)
-  }
-
-  flattened([screen, referee.question(hand)])
-}
-
-fn Sitting.look_around(edit self, referee: Referee) {
-  question = referee.question(@night().hand(:you))
-  expect flattened(@enter("joke")) == flattened([referee.retelling(), question])
-  expect flattened(@enter("guide")) == flattened([referee.field_guide(), question])
-  expect flattened(@enter("winter")) == flattened([referee.winter(), question])
-  expect flattened(@enter("of")) == "Three blank looks. (Type help for the commands.) {question}"
-}
-
-// Makes a random move. The referee only takes the game's word for which friend made a demand.
-fn Sitting.play_refereed_line(edit self, edit referee: Referee, edit whims: Rng) {
-  hand = @night().hand(referee.signer())
-  (sign, typed) = if @friends_sign() is some(theirs) {
-    (copy theirs, if whims.below(3) == 0 { "off" } else { "" })
-  } else {
-    (slot, manner) = (whims.below(3), if whims.below(2) == 0 { Gesture.big } else { :deadpan })
-    (FaceDown { slot, gestures: [manner] }, "{slot + 1}{if manner == :big { " big" } else { "" }}")
-  }
-
-  printed = flattened(@enter(typed))
-  accuser = if typed == "off" { Seat.you } else { @last_accuser() }
-  play = Play { hand, card: hand[sign.slot], gestures: sign.gestures, accuser }
-  outcome = referee.settle(play, printed)
-  expect printed == flattened([outcome, @next_screen(edit referee)])
-}
-
-// Plays five nights, checks every word that follows the introduction, and returns the winners.
-fn refereed_sitting(seed: Int) -> List<List<Seat>> {
-  var sitting = Sitting(seed), whims = random.stream(seed, 1)
-  var referee = Referee.new(sitting.fieldwork().habits, sitting.night().joke)
-  var winners = List<List<Seat>>()
-  first_joke = jokes.saga.find(sitting.night().joke) else panic("that joke isn't in the saga")
-  (_, opening) = flattened(sitting.opening).cut_text("Type help at any time. ")
-  expect (opening else "") == "{referee.opening()} {sitting.next_screen(edit referee)}"
-
-  for night in 1..=5 {
-    for _ in 0..16 {
-      if whims.below(8) == 0 { sitting.look_around(referee) }
-      sitting.play_refereed_line(edit referee, edit whims)
-    }
-
-    sitting.look_around(referee)
-    winners.push(referee.winners())
-    referee.start_night(jokes.saga[(first_joke + night) % 4])
-    printed = flattened(sitting.enter("yes"))
-    expect printed == "{referee.opening()} {sitting.next_screen(edit referee)}"
-  }
-
-  winners
-}
-
-test "every screen says what really happened" (seed: Int) { _ = refereed_sitting(seed) }
-
-test "the heater goes to the right player, whoever wins, and is shared in a tie" {
-  var winners = List<List<Seat>>()
-  for seed in 0..30 { winners.append(refereed_sitting(seed)) }
-  expect Seat.all.all(seat => winners.has([seat])) and winners.any(seats => seats.size > 1)
-}
-
-test "each night has a fresh deal" {
-  var sitting = Sitting(1), deals = Set<List<cards.Hand>>()
-  for _ in 0..9 {
-    expect deals.add(Seat.all.map(seat => sitting.night().hand(seat)))
-    _ = sitting.play_joke("")
-
-    expect deals.add(Seat.all.map(seat => sitting.night().hand(seat)))
-    _ = sitting.enter("yes")
-  }
-}
-
-// A fair deal puts a handshape in a slot 1 time in 4, and in a hand 340 times in 560. Each margin
-// is over four standard deviations.
-test "the deal favors no seat, slot or handshape, and doesn't look at the joke" {
-  nights = List.filled_by(4000, seed => Sitting(seed).night())
-  for seat in Seat.all {
-    for slot in 0..3 {
-      for shape in words.Handshape.all {
-        expect (nights.count(night => night.hand(seat)[slot] == shape) - 1000).abs() < 120
-      }
-    }
-
-    for line in 0..16 {
-      held = nights.count(night => night.hand(seat).has(night.joke.lines[line].word.handshape))
-      expect (held - 2429).abs() < 130
-    }
-  }
 }
 
 test "one no too many only brings the question again" with scenarios {

@@ -1,3 +1,6 @@
+import ./game { Sitting }
+import ./referee { flattened }
+
 test "two bluffs make a reputation, and it can always be lived down" {
   var gossip = Gossip.new()
   expect not gossip.record(:big, true) and gossip.record(:big, true)
@@ -6,4 +9,15 @@ test "two bluffs make a reputation, and it can always be lived down" {
 
   for _ in 0..3 { expect not gossip.record(:big, false) }
   expect gossip.record(:big, false) and gossip.reputation(:big) == -2
+}
+
+test "a player who only signs big when lying gets written up" {
+  var sitting = Sitting(1), printed = List<Text>()
+  for _ in 0..3 * 17 {
+    is_bluff =
+      sitting.is_your_line() and sitting.night().real_word(0) != sitting.night().line().word
+    printed.append(sitting.play_line("yes", card: if is_bluff { "1 big" } else { "1" }))
+  }
+
+  expect flattened(printed).contains("You, juvenile. Signs big when lying.")
 }

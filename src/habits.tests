@@ -1,4 +1,7 @@
 import random
+import ./friends
+import ./game { Sitting }
+import ./referee { flattened }
 
 test "each friend has one habit of each kind" (seed: Int) {
   var rng = random.new(seed)
@@ -67,4 +70,64 @@ test "a friend makes only their own gestures" (seed: Int, signer: Seat, secret: 
   var rng = random.new(seed)
   habits = deal_habits(edit rng)
   expect gestures(habits, signer, secret, edit rng).all(gesture => gesture.owner == signer)
+}
+
+test "Ines's eyebrows are about the card that is then exposed" {
+  var raised = 0, bluffs = 0
+  for seed in 0..400 {
+    var sitting = Sitting(seed)
+    if not sitting.opening.has("  ~ Ines raises her eyebrows early.") { continue }
+    raised += 1
+    if sitting.enter("off").any(line => line.starts_with("A bluff.")) { bluffs += 1 }
+  }
+
+  expect raised > 100 and bluffs * 100 > raised * 80
+}
+
+// Decides from the printed lines alone whether to demand a friend's mitten.
+fn is_suspicious(printed: [Text], reads_guide: Bool) -> Bool {
+  screen = flattened(printed)
+  sign = screen.split_text(" claims ").last() else panic("a split has a last part")
+  needed = Handshape.all.first_where(shape => sign.contains(": a {shape.name},"))
+    else panic("the claim names no handshape")
+  (_, some(hand)) = sign.cut_text("You hold") else panic("the hand isn't shown")
+
+  var evidence = hand.count(needed.name)
+  if reads_guide {
+    evidence += 2 * (sign.count("holding nothing") - sign.count("telling the truth"))
+    evidence += 2 * sign.count("there's a ") - 4 * sign.count("there's a {needed.name}")
+  }
+
+  evidence >= 2
+}
+
+// How many of 200 nights are won, in sittings of five, by a player who counts cards.
+fn nights_won(reads_guide: Bool) -> Int {
+  var wins = 0
+  for seed in 0..40 {
+    var sitting = Sitting(seed), printed = sitting.opening
+    for _ in 0..5 {
+      for _ in 0..16 {
+        printed = sitting.enter(
+          if sitting.is_your_line() {
+            "{friends.choose_card(sitting.night().view(:you)) + 1}"
+          } else if is_suspicious(printed, reads_guide) {
+            "off"
+          } else {
+            ""
+          }
+        )
+      }
+
+      if sitting.night().warmest() == [Seat.you] { wins += 1 }
+      printed = sitting.enter("yes")
+    }
+  }
+
+  wins
+}
+
+test "the tells are worth learning, but don't make winning certain" {
+  (without, with_guide) = (nights_won(false), nights_won(true))
+  expect 30 <= without and without + 30 <= with_guide <= 150
 }

@@ -1,8 +1,6 @@
 // These tests run the real main on a simulated machine. So do some of each rule's own tests, with
 // the helpers at the top.
-import server/scenarios {
-  CommandResult, becomes_true, read_file, run_command, start_command, write_file,
-}
+import server/scenarios { CommandResult, becomes_true, run_command, start_command }
 import ./game { Sitting }
 
 pub fn with_game(scene: fn()) { scenarios.run(main, autostart: false, scene) }
