@@ -9,6 +9,11 @@ test "two nights go by before the weather repeats" {
   expect seen.size == 6 and seen.sorted() == delays.sorted()
 }
 
+test "the weather then repeats, every two nights" {
+  (night, lines_told) = (each(1..=40), each(0..16))
+  expect interlude(night + 2, lines_told) == interlude(night, lines_told)
+}
+
 test "a friend doesn't make the same remark on their next line" (friend: Friend, role: Role) {
   expect remark(friend, role, 1) != remark(friend, role, 5)
 }

@@ -1,4 +1,5 @@
-import crc
+// The helpers that play a game, and the tests of which commands are moves. Each other rule's tests
+// are in a file that's named for it.
 import server/scenarios { run_command }
 import ./main { night_of_demands, with_game }
 import ./transcripts { replay }
@@ -115,53 +116,6 @@ test "an answer to the wrong question costs nothing" (seed: Int) {
   sitting = at_your_line(seed)
   _ = sitting.enter(each("", "off", "no"))
   expect sitting.state() == at_your_line(seed).state()
-}
-
-// What seed 7 prints if you let every line go, with the seating and the last question of earlier
-// versions. Their punchline only ever moved on one seat.
-fn as_earlier_versions(nights: Int) -> List<Text> {
-  var sitting = Sitting(7), printed = copy sitting.opening
-  for number in 2..=nights + 1 {
-    printed.append(sitting.play_joke(""))
-    edit game = sitting.game
-    joke = jokes.saga[(game.first_joke + number - 1) % 4]
-    game.night_number = number
-    game.night = Night.new(joke, Seat.you.after(number), edit game.rng)
-    var opening = Page.new()
-    screens.show_opening(edit opening, game.night, number)
-    game.advance(edit opening)
-    game.ask(edit opening)
-    printed.extend(opening.lines)
-  }
-
-  printed.map(line => line.replace("(yes, or quit to walk home)", "(yes or no)"))
-}
-
-// The checksum is of what the program printed before it had moults or heater nights.
-test "until the first moult, a seed plays as it always has, but for the seating" {
-  var printed = as_earlier_versions(8)
-  printed.retain(line => not line.starts_with("Heater nights: "))
-  expect crc.crc32(0, printed.join("\n")) == 0xc52887ed
-}
-
-// The checksum is of what the program printed before it had elimination.
-test "until a friend is read, elimination changes nothing but the guide" {
-  printed = as_earlier_versions(40)
-  expect printed.any(line => line.starts_with("  + By elimination: "))
-  expect crc.crc32(0, without_guide(printed).join("\n")) == 0x2c257bf6
-}
-
-// Leaves out the guide, its announcements, and its reminders beside the gestures.
-fn without_guide(printed: [Text]) -> List<Text> {
-  var kept = List<Text>(), is_in_item = false
-  for line in printed {
-    if is_in_item and line.starts_with("    ") { continue }
-    is_in_item = ["  + ", "  ? ", "  ~ "].any(mark => line.starts_with(mark))
-    if line.starts_with("  ~ ") { kept.push(line.cut('.').0) }
-    if not is_in_item and not line.starts_with("A FIELD GUIDE") { kept.push(line) }
-  }
-
-  kept
 }
 
 test "one no too many only brings the question again" with scenarios {

@@ -1,67 +1,86 @@
-import random { Rng }
+import random
 import ./game { FaceDown, Sitting }
 import ./jokes
 import ./referee { Play, Referee, flattened }
 
-// What the referee expects to read from the start of a line, or from the end of the joke.
-fn Sitting.next_screen(self, edit referee: Referee) -> Text {
-  hand = @night().hand(:you)
-  screen = if @friends_sign() is some(sign) {
-    referee.claim_screen(hand, sign.gestures)
-  } else if @is_your_line() {
-    referee.claim_screen(hand, [])
-  } else {
-    referee.end_night(@fieldwork().habits)
-  }
+// A sitting in which the referee checks every word that follows the introduction.
+pub type Refereed { pub readonly sitting: Sitting, referee: Referee }
 
-  flattened([screen, referee.question(hand)])
-}
-
-fn Sitting.look_around(edit self, referee: Referee) {
-  question = referee.question(@night().hand(:you))
-  expect flattened(@enter("joke")) == flattened([referee.retelling(), question])
-  expect flattened(@enter("guide")) == flattened([referee.field_guide(), question])
-  expect flattened(@enter("winter")) == flattened([referee.winter(), question])
-  expect flattened(@enter("of")) == "Three blank looks. (Type help for the commands.) {question}"
-}
-
-// Makes a random move. The referee only takes the game's word for which friend made a demand.
-fn Sitting.play_refereed_line(edit self, edit referee: Referee, edit whims: Rng) {
-  hand = @night().hand(referee.signer())
-  (sign, typed) = if @friends_sign() is some(theirs) {
-    (copy theirs, if whims.below(3) == 0 { "off" } else { "" })
-  } else {
-    (slot, manner) = (whims.below(3), if whims.below(2) == 0 { Gesture.big } else { :deadpan })
-    (FaceDown { slot, gestures: [manner] }, "{slot + 1}{if manner == :big { " big" } else { "" }}")
-  }
-
-  printed = flattened(@enter(typed))
-  accuser = if typed == "off" { Seat.you } else { @last_accuser() }
-  play = Play { hand, card: hand[sign.slot], gestures: sign.gestures, accuser }
-  outcome = referee.settle(play, printed)
-  expect printed == flattened([outcome, @next_screen(edit referee)])
-}
-
-// Plays five nights, checks every word that follows the introduction, and returns the winners.
-fn refereed_sitting(seed: Int) -> List<List<Seat>> {
-  var sitting = Sitting(seed), whims = random.stream(seed, 1)
-  var referee = Referee.new(sitting.fieldwork().habits, sitting.night().joke)
-  var winners = List<List<Seat>>()
-  first_joke = jokes.saga.find(sitting.night().joke) else panic("that joke isn't in the saga")
+pub fn Refereed.new(seed: Int) -> Refereed {
+  sitting = Sitting(seed)
+  referee = Referee.new(sitting.fieldwork().habits, sitting.night().joke)
   (_, opening) = flattened(sitting.opening).cut_text("Type help at any time. ")
-  expect (opening else "") == "{referee.opening()} {sitting.next_screen(edit referee)}"
+  var refereed = Refereed { sitting, referee }
+  refereed.expect_screen(opening else "", referee.opening())
+  refereed
+}
 
-  for night in 1..=5 {
+// Checks that `news` was printed, and then the start of a line or the end of the joke.
+fn Refereed.expect_screen(edit self, printed: Str, news: Str) {
+  hand = @sitting.night().hand(:you)
+  screen = if @sitting.friends_sign() is some(sign) {
+    @referee.claim_screen(hand, sign.gestures)
+  } else if @sitting.is_your_line() {
+    @referee.claim_screen(hand, [])
+  } else {
+    @referee.end_night(@sitting.fieldwork().habits)
+  }
+
+  expect printed == flattened([news, screen, @referee.question(hand)])
+}
+
+// Plays a line as a Sitting does. The referee only takes the game's word for which friend made a
+// demand.
+pub fn Refereed.play_line(
+  edit self,
+  answer: Str,
+  slot: Slot = 0,
+  manner: Gesture = :deadpan,
+) -> List<Text> {
+  hand = @sitting.night().hand(@referee.signer())
+  sign = @sitting.friends_sign() else FaceDown { slot, gestures: [manner] }
+  lines = @sitting.play_line(answer, card: "{slot + 1}{if manner == :big { " big" } else { "" }}")
+
+  printed = flattened(lines)
+  accuser = if answer == "off" { Seat.you } else { @sitting.last_accuser() }
+  play = Play { hand, card: hand[sign.slot], gestures: sign.gestures, accuser }
+  outcome = @referee.settle(play, printed)
+  @expect_screen(printed, outcome)
+  lines
+}
+
+pub fn Refereed.start_next_night(edit self) {
+  told = jokes.saga.find(@sitting.night().joke) else panic("that joke isn't in the saga")
+  @referee.start_night(jokes.saga[(told + 1) % 4])
+  printed = flattened(@sitting.enter("yes"))
+  @expect_screen(printed, @referee.opening())
+}
+
+fn Refereed.look_around(edit self) {
+  question = @referee.question(@sitting.night().hand(:you))
+  expect flattened(@sitting.enter("joke")) == flattened([@referee.retelling(), question])
+  expect flattened(@sitting.enter("guide")) == flattened([@referee.field_guide(), question])
+  expect flattened(@sitting.enter("winter")) == flattened([@referee.winter(), question])
+  expect flattened(@sitting.enter("of"))
+    == "Three blank looks. (Type help for the commands.) {question}"
+}
+
+// Plays five nights of random moves, and returns each night's winners.
+fn refereed_sitting(seed: Int) -> List<List<Seat>> {
+  var refereed = Refereed(seed), whims = random.stream(seed, 1), winners = List<List<Seat>>()
+  for _ in 0..5 {
     for _ in 0..16 {
-      if whims.below(8) == 0 { sitting.look_around(referee) }
-      sitting.play_refereed_line(edit referee, edit whims)
+      if whims.below(8) == 0 { refereed.look_around() }
+      _ = if refereed.sitting.is_your_line() {
+        refereed.play_line("", whims.below(3), if whims.below(2) == 0 { :big } else { :deadpan })
+      } else {
+        refereed.play_line(if whims.below(3) == 0 { "off" } else { "" })
+      }
     }
 
-    sitting.look_around(referee)
-    winners.push(referee.winners())
-    referee.start_night(jokes.saga[(first_joke + night) % 4])
-    printed = flattened(sitting.enter("yes"))
-    expect printed == "{referee.opening()} {sitting.next_screen(edit referee)}"
+    refereed.look_around()
+    winners.push(refereed.referee.winners())
+    refereed.start_next_night()
   }
 
   winners
