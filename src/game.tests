@@ -118,6 +118,10 @@ test "an answer to the wrong question costs nothing" (seed: Int) {
   expect sitting.state() == at_your_line(seed).state()
 }
 
+test "typos cost nothing, and a card can be named by its handshape or its word" with scenarios {
+  with_game(() => { _ = replay("typos_and_card_names.txt") })
+}
+
 test "one no too many only brings the question again" with scenarios {
   (stray, arguments) = (each("n", "no", "pass"), each("--seed 11", "--seed 11 --save stop.sav"))
   with_game(() => {

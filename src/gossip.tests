@@ -1,5 +1,8 @@
+import server/scenarios
 import ./game { Sitting }
+import ./main { with_game }
 import ./referee { flattened }
+import ./transcripts { replay }
 
 test "two bluffs make a reputation, and it can always be lived down" {
   var gossip = Gossip.new()
@@ -20,4 +23,10 @@ test "a player who only signs big when lying gets written up" {
   }
 
   expect flattened(printed).contains("You, juvenile. Signs big when lying.")
+}
+
+test "a night of signing big gets you a page in Bea's guide" with scenarios {
+  with_game(() => {
+    expect replay("signing_big.txt").contains("Bea shows you a page")
+  })
 }

@@ -1,6 +1,9 @@
+import server/scenarios
 import ./commands
 import ./game { Sitting, at_your_line }
+import ./main { with_game }
 import ./referee { flattened }
+import ./transcripts { replay }
 
 test "the dictionary lists every word under its real motion and handshape" {
   var page = Page.new()
@@ -110,4 +113,8 @@ test "every line that the help offers does what the help says" {
       }
     }
   }
+}
+
+test "help, signs, joke, guide and winter can be read before the first move" with scenarios {
+  with_game(() => { _ = replay("looking_around.txt") })
 }

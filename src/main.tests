@@ -55,7 +55,10 @@ test "each question is printed before its answer is read" with scenarios {
 }
 
 test "a seed that isn't a number is refused" with scenarios {
-  with_game(() => { expect run_command("--seed goose").exit_code == 2 })
+  with_game(() => {
+    run = run_command("--seed goose", input: "off\n")
+    expect run.exit_code == 2 and run.stdout == "" and run.stderr.contains("--seed")
+  })
 }
 
 // The other tests and the proofs are about Game, so main mustn't add, drop or restart anything.

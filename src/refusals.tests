@@ -22,14 +22,37 @@ test "a file that isn't a save is refused, and left as it was" with scenarios {
   })
 }
 
+// How a run ends if it refuses the save with this name.
+fn refused(name: Str, reason: Str) -> CommandResult {
+  CommandResult { exit_code: 2, stderr: "mittens-off: \"{name}\": {reason}\n" }
+}
+
+test "an empty file isn't a save, and one with only the right heading is damaged" with scenarios {
+  (contents, reason) =
+    each(("", "this isn't a save"), ("Mittens Off save\nmints and wool\n", "this save is damaged"))
+  with_game(() => {
+    write_file("stop.sav", contents)
+    expect run_command("--save stop.sav", input: "off\n") == refused("stop.sav", reason)
+    expect read_file("stop.sav") == contents
+  })
+}
+
+test "a folder is refused for being one, and left as it was" with scenarios {
+  with_game(() => {
+    write_file("winter/list.txt", "mints\n")
+    expect run_command("--save winter", input: "off\n") == refused("winter", "it's a folder")
+    expect read_file("winter/list.txt") == "mints\n"
+    scenarios.main_host().edit_disk(disk => { expect disk.files.keys().size == 1 })
+  })
+}
+
 test "a file that's named as a folder is refused for not being one" with scenarios {
   name = each("stop.sav", "shopping.txt")
   with_game(() => {
     save_at_your_line()
     write_file("shopping.txt", "mints\nwool\n")
     before = scenarios.read_file_bytes(name)
-    expect run_command("--save {name}/", input: "off\n")
-      == CommandResult { exit_code: 2, stderr: "mittens-off: \"{name}/\": it isn't a folder\n" }
+    expect run_command("--save {name}/", input: "off\n") == refused("{name}/", "it isn't a folder")
     expect scenarios.read_file_bytes(name) == before
   })
 }

@@ -1,7 +1,10 @@
 import random
+import server/scenarios
 import ./game { FaceDown, Sitting }
 import ./jokes
+import ./main { with_game }
 import ./referee { Play, Referee, flattened }
+import ./transcripts { replay }
 
 // A sitting in which the referee checks every word that follows the introduction.
 pub type Refereed { pub readonly sitting: Sitting, referee: Referee }
@@ -92,6 +95,10 @@ test "the heater goes to the right player, whoever wins, and is shared in a tie"
   var winners = List<List<Seat>>()
   for seed in 0..30 { winners.append(refereed_sitting(seed)) }
   expect Seat.all.all(seat => winners.has([seat])) and winners.any(seats => seats.size > 1)
+}
+
+test "a tie is announced, and counts as a heater night for each" with scenarios {
+  with_game(() => { expect replay("tie.txt").contains("It's a tie.") })
 }
 
 test "the retelling is whole, with just the exposed wrong words" (seed: Int, demands: [Bool; 16]) {
