@@ -4,6 +4,7 @@ import server/scenarios { run_command, write_file }
 import ./cards { Seat }
 import ./fieldwork { NewEntries, Sighting, all_but, entries_in }
 import ./guide { bluff, truth }
+import ./guide_pages
 import ./habits { Gesture, Habit, Meaning, Secret }
 import ./main { night_of_demands, with_game }
 import ./page { Page }
@@ -73,7 +74,7 @@ test "a guide that has only Ines's unseen eyebrows isn't called blank" (seed: In
   }
 
   expect work.moult(edit rng) == [Seat.ines]
-  work.guide.show(edit page)
+  guide_pages.show_guide(edit page, work.guide)
   expect page.lines == [
     "",
     "A FIELD GUIDE TO THE BUS STOP (1 of 12 habits)",

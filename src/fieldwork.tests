@@ -3,6 +3,7 @@
 import ./game { Sitting }
 import ./gossip { Gossip }
 import ./page { Page }
+import ./guide_pages
 import ./habits { Meaning }
 import ./night { Outcome }
 
@@ -14,7 +15,7 @@ pub fn blank_fieldwork(seed: Int) -> Fieldwork {
 // The first line of each entry in the guide, in ink or in pencil.
 pub fn entries_in(work: Fieldwork) -> List<Text> {
   var page = Page.new()
-  work.guide.show(edit page)
+  guide_pages.show_guide(edit page, work.guide)
   page.lines.filter(line => line.starts_with("  + ") or line.starts_with("  ? "))
 }
 

@@ -8,7 +8,7 @@ import ./commands { Card, Command }
 import ./fieldwork { Fieldwork, Sighting }
 import ./friends { Impression, Moods }
 import ./gossip { Gossip }
-import ./guide
+import ./guide_pages
 import ./habits { Gesture, Habit, Secret }
 import ./help
 import ./jokes
@@ -210,7 +210,7 @@ fn Game.explain(self, command: Command, edit page: Page) {
   match (@phase, command) {
     (_, :show(:help)) => help.show_help(edit page)
     (_, :show(:signs)) => help.show_signs(edit page)
-    (_, :show(:guide)) => @fieldwork.guide.show(edit page)
+    (_, :show(:guide)) => guide_pages.show_guide(edit page, @fieldwork.guide)
     (_, :show(:winter)) => screens.show_winter(edit page, @heater_nights, @fieldwork)
     (_, :show(:joke)) => screens.show_joke(edit page, @night)
     (:your_card, :play(:making(word), _)) if not word.looks_like(@night.line().word) => {
@@ -298,7 +298,7 @@ fn Game.end_night(edit self, edit page: Page) {
 
   screens.show_ending(edit page, @night)
   screens.show_heater_nights(edit page, @heater_nights)
-  @fieldwork.guide.show(edit page)
+  guide_pages.show_guide(edit page, @fieldwork.guide)
   for friend in @fieldwork.moult(edit @rng) {
     page.say("{friend.title} has noticed you watching, and will have new habits tomorrow.")
   }
@@ -327,17 +327,14 @@ fn Game.take_notes(edit self, seen: Sighting, edit page: Page) {
   claim is_remembered(old @gossip, seen.gestures, seen.secret.is_bluff(), @gossip)
 
   if seen.signer != :you {
-    screens.show_new_entries(edit page, @fieldwork.observe(seen))
+    guide_pages.show_new_entries(edit page, @fieldwork.observe(seen))
   }
 
   for done, gesture in seen.gestures {
     invariant is_remembered(old @gossip, seen.gestures[..done], seen.secret.is_bluff(), @gossip)
 
     if @gossip.record(gesture, seen.secret.is_bluff()) and gesture.owner == :you {
-      page.item(
-        "  ! ",
-        "Bea shows you a page of her own guide: {guide.entry_on_you(gesture, seen.secret)}",
-      )
+      guide_pages.show_entry_on_you(edit page, gesture, seen.secret.is_bluff())
     }
   }
 }

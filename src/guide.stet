@@ -1,8 +1,8 @@
-// The player's field guide. It only learns from mittens that have come off.
+// What's in the player's field guide, in ink and in pencil. It only learns from mittens that have
+// come off.
 import bytes { Bytes }
 import ./cards { Seat }
 import ./habits { Gesture, Habit, Meaning, Secret }
-import ./page { Page }
 
 // A habit is inked in after this many glimpses. Your own demand gives you a better look, so it's
 // worth both.
@@ -75,66 +75,11 @@ pub fn Guide.forget(edit self, friend: Seat) {
   @notes.retain((gesture, _) => not gesture.moults_with(friend))
 }
 
-pub spec fn Guide.notes_on(self, gesture: Gesture) -> Notes? { @notes.get(gesture) }
+pub fn Guide.is_blank(self) -> Bool { @inked.is_empty() and @notes.is_empty() }
+
+pub fn Guide.notes_on(self, gesture: Gesture) -> Notes? { @notes.get(gesture) }
 
 // What the guide says that a gesture means, if it's been inked in.
 pub fn Guide.meaning_of(self, gesture: Gesture) -> Meaning? {
   @inked.first_where(habit => habit.gesture == gesture)?.meaning
-}
-
-pub fn occasion(meaning: Meaning) -> Text {
-  match meaning {
-    :holding_nothing => "when holding nothing"
-    :telling_truth => "when telling the truth"
-    :making(handshape) => "when there's a {handshape.name} in the mitten"
-    :just_cold => "for no reason but the cold"
-  }
-}
-
-table plumage(meaning: Meaning) -> Str {
-  :holding_nothing => "winter plumage"
-  :telling_truth   => "display posture"
-  :making(_)       => "distinguishing marks"
-  :just_cold       => "at roost"
-}
-
-fn as_sentence(gesture: Gesture) -> Text {
-  "{gesture.action[..1].upper_ascii()}{gesture.action[1..]}"
-}
-
-pub fn entry(habit: Habit) -> Text {
-  heading = "{habit.gesture.owner.title}, {plumage(habit.meaning)}"
-  "{heading}. {as_sentence(habit.gesture)} {occasion(habit.meaning)}."
-}
-
-// What your friends write about you, once they're sure that this gesture goes with such a sign.
-pub fn entry_on_you(gesture: Gesture, secret: Secret) -> Text {
-  when = if secret.is_bluff() { "when lying" } else { "when telling the truth" }
-  "You, juvenile. {as_sentence(gesture)} {when}."
-}
-
-pub fn Guide.show(self, edit page: Page) {
-  page.gap()
-  page.say("A FIELD GUIDE TO THE BUS STOP ({@inked.size} of {habits.habit_count} habits)")
-  if @inked.is_empty() and @notes.is_empty() {
-    page.item("  ", "Blank so far. It fills up as mittens come off.")
-  }
-
-  for gesture in Gesture.all {
-    if @meaning_of(gesture) is some(meaning) {
-      page.item("  + ", entry(Habit { gesture, meaning }))
-    } else if @notes.get(gesture) is some(notes) {
-      seen = "{notes.bluffs.with_noun("bluff", "bluffs")} and {notes.truths.with_noun("truth", "truths")}"
-      page.item("  ? ", "{gesture.owner.title} {gesture.action}. In pencil: {seen}.")
-    }
-  }
-
-  page.gap()
-}
-
-pub fn Guide.show_life_list(self, edit page: Page) {
-  page.say("LIFE LIST ({@life_list.size} of {habits.possible_habits})")
-  for habit in @life_list {
-    page.item(if @inked.has(habit) { "  + " } else { "  - " }, entry(habit))
-  }
 }

@@ -1,8 +1,9 @@
+import ./guide_pages
+import ./page { Page }
+
 const eyebrows = Habit { gesture: :eyebrows, meaning: :holding_nothing }
 pub const bluff = Secret { hand: [:flat, :fist, :claw], card: :fist, needed: :beak }
 pub const truth = Secret { hand: [:beak, :fist, :claw], card: :beak, needed: :beak }
-
-expect entry(eyebrows) == "Ines, winter plumage. Raises her eyebrows early when holding nothing."
 
 test "your own catch is inked in at once, and only once" {
   var guide = Guide.new()
@@ -20,7 +21,7 @@ test "someone else's catch has to be seen twice" {
 test "a false alarm stays in pencil" {
   var guide = Guide.new(), page = Page.new()
   for _ in 0..3 { expect not guide.record(eyebrows, truth, true) }
-  guide.show(edit page)
+  guide_pages.show_guide(edit page, guide)
   expect page.lines[1..3] == [
     "A FIELD GUIDE TO THE BUS STOP (0 of 12 habits)",
     "  ? Ines raises her eyebrows early. In pencil: 0 bluffs and 3 truths.",

@@ -1,9 +1,10 @@
-// What the player is shown as a night goes by.
+// What the player is shown as a night goes by. The guide's pages are in guide_pages.stet.
 import ./banter { Role }
 import ./cards { Seat, Slot, Tally }
-import ./fieldwork { Fieldwork, NewEntries }
+import ./fieldwork { Fieldwork }
 import ./friends
 import ./guide { Guide }
+import ./guide_pages
 import ./habits { Gesture }
 import ./night { Night, Outcome }
 import ./page { Page }
@@ -58,7 +59,8 @@ fn show_lookalikes(edit page: Page, word: Word) {
 pub fn show_gestures(edit page: Page, signer: Seat, gestures: [Gesture], known: Guide) {
   if gestures.is_empty() { page.item("  ~ ", "{signer.title} gives nothing away.") }
   for gesture in gestures {
-    reminder = known.meaning_of(gesture).map(meaning => " (Guide: {guide.occasion(meaning)}.)")
+    reminder =
+      known.meaning_of(gesture).map(meaning => " (Guide: {guide_pages.occasion(meaning)}.)")
     page.item("  ~ ", "{signer.title} {gesture.action}.{reminder else ""}")
   }
 }
@@ -124,16 +126,6 @@ fn show_remark(edit page: Page, signer: Seat, accuser: Seat, was_bluff: Bool, tu
   page.say(banter.remark(friend, role, turn))
 }
 
-pub fn show_new_entries(edit page: Page, entries: NewEntries) {
-  for habit in entries.borne_out {
-    page.item("  + ", "New in your field guide: {guide.entry(habit)}")
-  }
-
-  if entries.by_elimination is some(habit) {
-    page.item("  + ", "By elimination: {guide.entry(habit)}")
-  }
-}
-
 // Retells the joke so far. A star marks each line that has a wrong word.
 pub fn show_joke(edit page: Page, night: Night) {
   page.gap()
@@ -168,7 +160,7 @@ pub fn show_winter(edit page: Page, heater_nights: Tally, work: Fieldwork) {
   page.gap()
   show_heater_nights(edit page, heater_nights)
   page.say("Times read: {tally_row(cards.friend_seats, work.reads)}.")
-  work.guide.show_life_list(edit page)
+  guide_pages.show_life_list(edit page, work.guide)
   page.gap()
 }
 

@@ -1,0 +1,2 @@
+expect entry(Habit { gesture: :eyebrows, meaning: :holding_nothing })
+  == "Ines, winter plumage. Raises her eyebrows early when holding nothing."
