@@ -1,4 +1,4 @@
-// One sitting: it takes the player's commands, and writes what happens on a page.
+// One sitting: it takes the player's commands, and has the screens tell what happens.
 part turns, secrecy
 
 import bytes { Bytes }
@@ -66,7 +66,7 @@ pub fn Game.new(seed: Int, edit page: Page) -> Game {
 // Picks up a sitting that was saved, by showing the question that it's waiting on.
 pub fn Game.show_return(self, edit page: Page) {
   screens.show_return(edit page, @night, @night_number)
-  @show_line(edit page)
+  @show_waiting_turn(edit page)
   @ask(edit page)
 }
 
@@ -213,13 +213,11 @@ fn Game.explain(self, command: Command, edit page: Page) {
     (_, :show(:guide)) => guide_pages.show_guide(edit page, @fieldwork.guide)
     (_, :show(:winter)) => screens.show_winter(edit page, @heater_nights, @fieldwork)
     (_, :show(:joke)) => screens.show_joke(edit page, @night)
-    (:your_card, :play(:making(word), _)) if not word.looks_like(@night.line().word) => {
-      page.say("{word.gloss()} is {word.motion()}, and a mitten can't hide that.")
-    }
-    (:your_card, :play(_, _)) =>
-      page.say("You don't hold the card for that. Choose one that you do.")
+    (:your_card, :play(:making(word), _)) if not word.looks_like(@night.line().word) =>
+      screens.show_wrong_motion(edit page, word)
+    (:your_card, :play(_, _)) => screens.show_card_not_held(edit page)
     (_, :blank) | (:another_night, :no) => {}
-    else => page.say("Three blank looks. (Type help for the commands.)")
+    else => screens.show_not_understood(edit page)
   }
 }
 
@@ -228,7 +226,7 @@ fn Game.ask(self, edit page: Page) {
     :your_card => screens.ask_for_card(edit page)
     :your_demand(_) => screens.ask_for_demand(edit page, @night)
     :another_night => screens.ask_for_another(edit page)
-    :gone_home => page.say("The goodbyes take another forty minutes.")
+    :gone_home => screens.show_goodbye(edit page)
   }
 }
 
@@ -299,10 +297,7 @@ fn Game.end_night(edit self, edit page: Page) {
   screens.show_ending(edit page, @night)
   screens.show_heater_nights(edit page, @heater_nights)
   guide_pages.show_guide(edit page, @fieldwork.guide)
-  for friend in @fieldwork.moult(edit @rng) {
-    page.say("{friend.title} has noticed you watching, and will have new habits tomorrow.")
-  }
-
+  screens.show_moults(edit page, @fieldwork.moult(edit @rng))
   @phase = :another_night
 }
 
@@ -347,11 +342,11 @@ fn Game.advance(edit self, edit page: Page) {
 
   @phase = if @night.signer() == :you { :your_card } else { :your_demand(@friends_sign()) }
   screens.show_interlude(edit page, @night, @night_number)
-  @show_line(edit page)
+  @show_waiting_turn(edit page)
 }
 
-// Shows any line that is waiting, from its heading up to its question.
-fn Game.show_line(self, edit page: Page) {
+// Shows any turn that is waiting, from its line's heading up to its question.
+fn Game.show_waiting_turn(self, edit page: Page) {
   match @phase {
     :your_card => {
       screens.show_line(edit page, @night)

@@ -88,6 +88,18 @@ pub fn ask_for_card(edit page: Page) {
   page.say("Which card goes in the mitten? (1, 2 or 3, and add big to ham it up)")
 }
 
+pub fn show_wrong_motion(edit page: Page, word: Word) {
+  page.say("{word.gloss()} is {word.motion()}, and a mitten can't hide that.")
+}
+
+pub fn show_card_not_held(edit page: Page) {
+  page.say("You don't hold the card for that. Choose one that you do.")
+}
+
+pub fn show_not_understood(edit page: Page) {
+  page.say("Three blank looks. (Type help for the commands.)")
+}
+
 pub fn show_your_claim(edit page: Page, night: Night, slot: Slot, is_big: Bool) {
   card = night.hand(:you)[slot]
   manner = if is_big { "from the shoulders" } else { "with a straight face" }
@@ -156,6 +168,12 @@ pub fn show_heater_nights(edit page: Page, nights: Tally) {
   page.say("Heater nights: {tally_row(Seat.all, nights)}.")
 }
 
+pub fn show_moults(edit page: Page, moulted: [Seat]) {
+  for friend in moulted {
+    page.say("{friend.title} has noticed you watching, and will have new habits tomorrow.")
+  }
+}
+
 pub fn show_winter(edit page: Page, heater_nights: Tally, work: Fieldwork) {
   page.gap()
   show_heater_nights(edit page, heater_nights)
@@ -177,3 +195,5 @@ fn listed(names: [Str], conjunction: Str) -> Text {
 pub fn ask_for_another(edit page: Page) {
   page.say("Same stop tomorrow? (yes, or quit to walk home)")
 }
+
+pub fn show_goodbye(edit page: Page) { page.say("The goodbyes take another forty minutes.") }
