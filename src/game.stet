@@ -271,8 +271,8 @@ fn Game.settle(edit self, sign: Sign, accuser: Seat?, edit page: Page) {
   }
 
   seen = @sighting(sign, accuser)
-  outcome = @night.play(sign.slot, accuser, edit @rng)
-  screens.show_outcome(edit page, @night, outcome)
+  verdict = @night.play(sign.slot, accuser, edit @rng)
+  screens.show_outcome(edit page, @night, verdict)
   if accuser is not none { @take_notes(seen, edit page) }
   if @night.is_over() { @end_night(edit page) } else { @advance(edit page) }
 }

@@ -91,8 +91,20 @@ pub fn Night.real_word(self, slot: Slot) -> Word {
   @line().word.with_handshape(@hand(@signer())[slot])
 }
 
+// How a demand was settled. The loser paid the winner the stake, which is also the line's number.
+pub data Verdict {
+  signer: Seat,
+  accuser: Seat,
+  real: Word,
+  was_bluff: Bool,
+  loser: Seat,
+  winner: Seat,
+  stake: Int,
+}
+
 // The signer plays the card in this slot, and the accuser, if there is one, has the mitten off.
-pub fn Night.play(edit self, slot: Slot, accuser: Seat?, edit rng: Rng) -> Outcome {
+// Returns none if the mitten stays on.
+pub fn Night.play(edit self, slot: Slot, accuser: Seat?, edit rng: Rng) -> Verdict? {
   require not @is_over(), accuser != @signer()
   spec signer = (old self).signer()
   spec stake = (old self).stake()
@@ -100,10 +112,20 @@ pub fn Night.play(edit self, slot: Slot, accuser: Seat?, edit rng: Rng) -> Outco
   spec is_bluff = card != (old self).line().word.handshape
 
   // The line is added to the joke, and it shows the card that was played only on demand.
-  claim @joke == old @joke and @outcomes == old @outcomes + [result]
-  claim match result {
-    :let_go => accuser is none
-    :exposed(by, real) => accuser == by and real.handshape == card
+  claim @joke == old @joke
+  claim if result is some(verdict) {
+    @outcomes == old @outcomes + [Outcome.exposed(verdict.accuser, verdict.real)]
+      and accuser == verdict.accuser
+      and verdict.real.handshape == card
+  } else {
+    @outcomes == old @outcomes + [Outcome.let_go] and accuser is none
+  }
+
+  // The verdict says what really happened.
+  claim if result is some(verdict) {
+    (verdict.signer, verdict.was_bluff, verdict.stake) == (signer, is_bluff, stake)
+      and @warmth_of(verdict.loser) == (old self).warmth_of(verdict.loser) - stake
+      and @warmth_of(verdict.winner) == (old self).warmth_of(verdict.winner) + stake
   }
 
   // A caught bluffer pays the stake to the accuser, and a wrong accuser pays it to the signer.
@@ -139,14 +161,15 @@ pub fn Night.play(edit self, slot: Slot, accuser: Seat?, edit rng: Rng) -> Outco
   real = claimed.with_handshape(@deck.play(seat, slot, edit rng))
   by = accuser else {
     @outcomes.push(:let_go)
-    return :let_go
+    return none
   }
 
-  (loser, winner) = if real == claimed { (by, seat) } else { (seat, by) }
+  was_bluff = real != claimed
+  (loser, winner) = if was_bluff { (seat, by) } else { (by, seat) }
   @warmth[Int(loser)] -= amount
   @warmth[Int(winner)] += amount
   @outcomes.push(:exposed(by, real))
-  :exposed(by, real)
+  Verdict { signer: seat, accuser: by, real, was_bluff, loser, winner, stake: amount }
 }
 
 // Whether the signer's card has changed places with this one in the pile, whose others are kept.

@@ -37,7 +37,8 @@ test "a whole night agrees with a plain ledger" (seed: u32, opener: Seat, turns:
 
 test "if no mitten comes off, everyone ties" {
   var rng = random.new(1), night = Night.new(jokes.saga[0], :ines, edit rng)
-  while not night.is_over() { expect night.play(0, none, edit rng) == :let_go }
+  while not night.is_over() { expect night.play(0, none, edit rng) is none }
+  expect night.outcomes == List.filled(16, Outcome.let_go)
   expect night.warmest() == Seat.all
 }
 

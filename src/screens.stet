@@ -6,7 +6,7 @@ import ./friends
 import ./guide { Guide }
 import ./guide_pages
 import ./habits { Gesture }
-import ./night { Night, Outcome }
+import ./night { Night, Verdict }
 import ./page { Page }
 import ./words { Handshape, Word }
 
@@ -107,27 +107,28 @@ pub fn show_your_claim(edit page: Page, night: Night, slot: Slot, is_big: Bool) 
 }
 
 // Tells how the line that was just played ended.
-pub fn show_outcome(edit page: Page, night: Night, outcome: Outcome) {
-  :exposed(accuser, real) = outcome else {
+pub fn show_outcome(edit page: Page, night: Night, demand: Verdict?) {
+  verdict = demand else {
     page.say("The mitten stays on.")
     return
   }
 
-  number = night.outcomes.size
-  (signer, line) = (night.signer_of(number - 1), night.joke.lines[number - 1])
+  Verdict { accuser, real, was_bluff, loser, winner, stake, .. } = verdict
   page.say(
     "{accuser.doing("demand")} the mitten off. It's a {real.handshape.name}: {real.gloss()}!"
   )
-  if real != line.word { page.item("    ", line.text_with(real)) }
+  if was_bluff {
+    page.item("    ", night.joke.lines[stake - 1].text_with(real))
+  }
 
-  (loser, winner) = if real == line.word { (accuser, signer) } else { (signer, accuser) }
-  verdict = if real == line.word { "It was true." } else { "A bluff." }
-  page.say("{verdict} {loser.doing("lose")} {number} warmth to {winner.in_sentence()}.")
-  show_remark(edit page, signer, accuser, real != line.word, number)
+  finding = if was_bluff { "A bluff." } else { "It was true." }
+  page.say("{finding} {loser.doing("lose")} {stake} warmth to {winner.in_sentence()}.")
+  show_remark(edit page, verdict)
 }
 
 // If both players are friends, they take turns to have the last word.
-fn show_remark(edit page: Page, signer: Seat, accuser: Seat, was_bluff: Bool, turn: Size) {
+fn show_remark(edit page: Page, verdict: Verdict) {
+  Verdict { signer, accuser, was_bluff, stake: turn, .. } = verdict
   (speaker, role): (Seat, Role) = if accuser == :you or (signer != :you and turn % 8 < 4) {
     (signer, if was_bluff { :was_caught } else { :was_honest })
   } else {
