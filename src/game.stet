@@ -1,5 +1,5 @@
 // One sitting: it takes the player's commands, and has the screens tell what happens.
-part turns, secrecy
+part seating, turns, secrecy
 
 import bytes { Bytes }
 import random { Rng }
@@ -68,16 +68,6 @@ pub fn Game.show_return(self, edit page: Page) {
   screens.show_return(edit page, @night, @night_number)
   @show_waiting_turn(edit page)
   @ask(edit page)
-}
-
-// The jokes come in turn, and so does the punchline, which is the player's on the first night. It
-// skips a seat whenever the jokes start around again, or each would always be seated the same way.
-fn start_night(first_joke: Size, number: NightNumber, edit rng: Rng) -> Night {
-  claim is_as_planned(result, first_joke, number)
-
-  joke = jokes.saga[(first_joke + number - 1) % jokes.saga.size]
-  skipped = (number - 1) / jokes.saga.size
-  Night.new(joke, Seat.you.after(number + skipped), edit rng)
 }
 
 // Whether the question fits the line, a friend's face-down card is the one that they'd choose, and

@@ -1,8 +1,5 @@
 // Which joke is told each night, and who signs which of its lines.
 import server/scenarios { run_command, write_file }
-import ./cards { Seat }
-import ./game { Sitting }
-import ./jokes
 import ./main { with_game }
 import ./transcripts { replay }
 
