@@ -85,75 +85,30 @@ pub fn Game.is_in_step(self) -> Bool {
 
 pub fn Game.is_over(self) -> Bool { @phase is :gone_home }
 
+// The terms of these claims are in turns.stet, under the names that README.md gives for each rule.
 pub fn Game.respond(edit self, command: Command, edit page: Page) {
   proved require @is_in_step()
+  spec before = old self
+
+  // The joke is finished: the next question fits the next line, up to the punchline.
   claim @is_in_step()
 
-  // A typo, or a look at something, changes nothing.
-  claim if command is :unknown | :show(_) { identical(self, old self) }
+  // Only `quit` ends the sitting.
+  claim @is_over() == (command is :quit or before.is_over())
 
-  // Whatever the question, only quit ends the sitting.
-  claim @is_over() == (command is :quit or (old self).is_over())
-
-  // A move settles one line, with the card that was put down and the accuser whose turn it was.
-  // Apart from going home and starting the next night, no other command changes anything.
-  spec before = old self
-  spec is_next_night = before.phase is :another_night and command is :yes
+  // Only a move changes the game, and each changes just what it should.
   claim if before.slot_played_by(command) is some(slot) {
-    is_settled(before.night, slot, before.accuser_after(command), @night)
+    @has_played_line(before, command, slot)
+  } else if before.phase is :another_night and command is :yes {
+    @has_started_next_night(before)
   } else if command is :quit {
     identical(self, Game { ..before, phase: :gone_home })
-  } else if is_next_night {
-    is_fresh(@night) and is_as_planned(@night, @first_joke, @night_number)
   } else {
     identical(self, before)
   }
 
-  // Cards are drawn blind, and the next friend's tells are picked from their real hand. The next
-  // night is whatever `start_night` deals, whose fairness is only tested.
-  claim if before.slot_played_by(command) is some(slot) {
-    (drawn, rng) = cards.draw(before.rng_after_demands(command))
-    is_swapped(before.night, slot, drawn, @night) and @follows(before.fieldwork_after(command), rng)
-  }
-
-  claim @night_number == before.night_number + if is_next_night { 1 } else { 0 }
-  claim if is_next_night {
-    (night, rng) = deal(@first_joke, @night_number, before.rng)
-    identical(@night, night) and @has_real_tells(rng)
-  }
-
-  // Habits only change, and entries only leave the guide, in the moults after a punchline. The life
-  // list never loses one.
-  spec noted = before.fieldwork_after(command)
-  claim noted.adds_to(before.fieldwork)
-  claim if before.slot_played_by(command) is not none and @night.is_over() {
-    @fieldwork.has_moulted_from(noted)
-  } else {
-    identical(@fieldwork, noted)
-  }
-
+  // The life list never loses an entry.
   claim before.fieldwork.guide.life_list.is_prefix_of(@fieldwork.guide.life_list)
-
-  // The friends' memories last for the sitting, and only a mitten that comes off changes them.
-  claim @first_joke == before.first_joke
-  claim if before.slot_played_by(command) is some(slot)
-      and before.accuser_after(command) is not none {
-    is_remembered(
-      before.gossip,
-      before.gestures_with(command),
-      is_bluff(before.night, slot),
-      @gossip,
-    )
-  } else {
-    identical(@gossip, before.gossip)
-  }
-
-  // The heater is counted once, as the punchline is settled, for each player who shares it.
-  claim if before.slot_played_by(command) is not none {
-    @has_counted_heater(before.heater_nights)
-  } else {
-    @heater_nights == before.heater_nights
-  }
 
   if @move_for(command) is some(move) {
     @make(move, edit page)

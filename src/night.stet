@@ -134,13 +134,7 @@ pub fn Night.play(edit self, slot: Slot, accuser: Seat?, edit rng: Rng) -> Verdi
       and @warmth_of(by) == (old self).warmth_of(by) + if is_bluff { stake } else { -stake }
   }
 
-  // Nobody gets colder unless they were caught lying, or accused someone who told the truth.
-  claim every seat: Seat {
-    if @warmth_of(seat) < (old self).warmth_of(seat) {
-      if is_bluff { seat == signer and accuser is not none } else { accuser == seat }
-    }
-  }
-
+  // Nobody else's warmth changes.
   claim every seat: Seat {
     if accuser is none or (seat != signer and accuser != seat) {
       @warmth_of(seat) == (old self).warmth_of(seat)

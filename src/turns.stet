@@ -1,6 +1,53 @@
 // What a turn should do, in the terms that the claims on `Game.respond` use. None of it runs.
 part of game
 
+// Whether the command has ended a line, on which the signer played the card in this slot.
+spec fn Game.has_played_line(self, before: Game, command: Command, slot: Slot) -> Bool {
+  (accuser, gestures) = (before.accuser_after(command), before.gestures_with(command))
+  (drawn, rng) = cards.draw(before.rng_after_demands(command))
+  noted = before.fieldwork_after(command)
+
+  // The right player pays, and the heater is counted once, as the punchline is settled.
+  is_settled(before.night, slot, accuser, @night)
+    and @has_counted_heater(before.heater_nights)
+    // No card appears or vanishes, and the new one is drawn blind.
+    and is_swapped(before.night, slot, drawn, @night)
+    // Habits only change, and ink only leaves the guide, in the moults after a punchline.
+    and noted.adds_to(before.fieldwork)
+    and (if @night.is_over() {
+      @fieldwork.has_moulted_from(noted)
+    } else {
+      identical(@fieldwork, noted)
+    })
+    // Any next signer's tells are picked from their real hand.
+    and @follows(noted, rng)
+    // Your friends' memories last, and only a mitten that comes off changes them.
+    and (if accuser is none {
+      identical(@gossip, before.gossip)
+    } else {
+      is_remembered(before.gossip, gestures, is_bluff(before.night, slot), @gossip)
+    })
+    and (@first_joke, @night_number) == (before.first_joke, before.night_number)
+}
+
+// Whether the next night has begun as planned, and all that lasts for the sitting has been kept.
+// Its cards are whatever `start_night` deals, whose fairness is only tested.
+spec fn Game.has_started_next_night(self, before: Game) -> Bool {
+  if @night_number != before.night_number + 1 { return false }
+  (night, rng) = deal(@first_joke, @night_number, before.rng)
+
+  is_fresh(@night)
+    and is_as_planned(@night, @first_joke, @night_number)
+    and @has_real_tells(rng)
+    and identical(self, Game {
+      ..before,
+      night,
+      night_number: @night_number,
+      phase: @phase,
+      rng: @rng,
+    })
+}
+
 spec fn is_fresh(night: Night) -> Bool {
   night.outcomes.is_empty() and every seat: Seat { night.warmth_of(seat) == 30 }
 }
