@@ -1,4 +1,5 @@
 // The friends' remarks and the weather. None of it affects the game.
+import ./cards { seat_count }
 import ./friends { Friend }
 
 pub const cast = """
@@ -83,12 +84,16 @@ const delays: [Str; 6] = [
   "A bus goes by, warm and golden, and SORRY NOT IN SERVICE.",
 ]
 
+// A joke goes around the circle four times, with a delay between each time and the next.
+const delays_per_night = 3
+
 // What happens at the stop before a line, if anything. There's something after each full circle.
 pub fn interlude(night_number: Int, lines_told: Size) -> Str? {
   require night_number >= 1
 
-  if lines_told == 0 or lines_told % 4 != 0 { return none }
-  delays[((night_number - 1) * 3 + lines_told / 4 - 1) % delays.size]
+  if lines_told == 0 or lines_told % seat_count != 0 { return none }
+  earlier_delays = (night_number - 1) * delays_per_night + lines_told / seat_count - 1
+  delays[earlier_delays % delays.size]
 }
 
 pub table review(wrong_words: Int, is_punchline_wrong: Bool) -> Str {

@@ -126,17 +126,23 @@ pub fn show_outcome(edit page: Page, night: Night, demand: Verdict?) {
   show_remark(edit page, verdict)
 }
 
-// If both players are friends, they take turns to have the last word.
 fn show_remark(edit page: Page, verdict: Verdict) {
-  Verdict { signer, accuser, was_bluff, stake: turn, .. } = verdict
-  (speaker, role): (Seat, Role) = if accuser == :you or (signer != :you and turn % 8 < 4) {
-    (signer, if was_bluff { :was_caught } else { :was_honest })
+  (speaker, role): (Seat, Role) = if has_signer_last_word(verdict) {
+    (verdict.signer, if verdict.was_bluff { :was_caught } else { :was_honest })
   } else {
-    (accuser, if was_bluff { :caught_one } else { :accused_wrongly })
+    (verdict.accuser, if verdict.was_bluff { :caught_one } else { :accused_wrongly })
   }
 
   friend = friends.friend_at(speaker) else panic("you can't accuse yourself")
-  page.say(banter.remark(friend, role, turn))
+  page.say(banter.remark(friend, role, verdict.stake))
+}
+
+// You never make the remark. If both players are friends, the last word changes sides every four
+// lines, which is once around the circle, so that a signer has it on every other one of their
+// lines.
+fn has_signer_last_word(verdict: Verdict) -> Bool {
+  circles = verdict.stake / cards.seat_count
+  verdict.accuser == :you or (verdict.signer != :you and circles % 2 == 0)
 }
 
 // Retells the joke so far. A star marks each line that has a wrong word.
