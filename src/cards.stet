@@ -1,4 +1,5 @@
 // The four players, and the handshape cards that they hold.
+import arrays
 import bytes { Bytes }
 import random { Rng }
 import ./words { Handshape }
@@ -8,6 +9,7 @@ pub const hand_size = 3
 pub const copies = 4  // The deck has this many cards of each handshape.
 pub const deck_size = 16
 const pile_start = seat_count * hand_size
+const pile_size = deck_size - pile_start
 
 pub table Seat | title: Str {
   ines         | "Ines"
@@ -44,25 +46,11 @@ pub type Deck { cards: [Handshape; deck_size] }
 
 pub Deck is Bytes
 
+// Each handshape's copies together. Another order would change what every seed deals.
+const unshuffled: [Handshape; deck_size] = arrays.filled_by(at => Handshape.all[at / copies])
+
 pub fn Deck.shuffled(edit rng: Rng) -> Deck {
-  var cards: [Handshape; deck_size] = [
-    :beak,
-    :beak,
-    :beak,
-    :beak,
-    :flat,
-    :flat,
-    :flat,
-    :flat,
-    :fist,
-    :fist,
-    :fist,
-    :fist,
-    :claw,
-    :claw,
-    :claw,
-    :claw,
-  ]
+  var cards = unshuffled
   rng.shuffle(edit cards)
   Deck { cards }
 }
@@ -88,15 +76,17 @@ pub fn Deck.play(edit self, seat: Seat, slot: Slot, edit rng: Rng) -> Handshape 
 
   position = Int(seat) * hand_size + slot
   played = @cards[position]
-  @cards.swap(position, pile_start + rng.below(deck_size - pile_start))
+  @cards.swap(position, pile_start + rng.below(pile_size))
   played
 }
 
+// The rest is only for claims. It has its own numbers, so that one slip can't change both them and
+// the code: the pile is the 4 cards that follow the 12 in people's hands.
 pub type PileSlot = Int where 0 <= it < 4
 
 pub spec fn Deck.pile_card(self, slot: PileSlot) -> Handshape { @cards[12 + slot] }
 
-// For claims: the place in the pile that this generator picks next, and the generator afterward.
+// The place in the pile that this generator picks next, and the generator afterward.
 pub fn draw(rng: Rng) -> (PileSlot, Rng) {
   var ahead = copy rng
   slot = ahead.below(4)

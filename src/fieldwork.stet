@@ -112,9 +112,10 @@ pub fn Fieldwork.moult(edit self, edit rng: Rng) -> List<Seat> {
   claim if result.is_empty() { identical(self, before) and identical(rng, old rng) }
 
   var noticed = List<Seat>()
-  if @moult_if_due(:ines, edit rng) { noticed.push(:ines) }
-  if @moult_if_due(:kofi, edit rng) { noticed.push(:kofi) }
-  if @moult_if_due(:bea, edit rng) { noticed.push(:bea) }
+  for friend in cards.friend_seats {
+    if @moult_if_due(friend, edit rng) { noticed.push(friend) }
+  }
+
   noticed
 }
 

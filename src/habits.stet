@@ -1,7 +1,8 @@
 // The friends' tells. Each friend always has the same four gestures, but what they mean is dealt
 // afresh for each sitting and at each moult, so there's always something to learn.
+import arrays
 import random { Rng }
-import ./cards { Hand, Seat }
+import ./cards { Hand, Seat, friend_seats }
 import ./words { Handshape }
 
 // Yours are the last two, and you choose between them.
@@ -24,6 +25,7 @@ pub table Gesture | owner: Seat | action: Str {
 
 pub type Meaning = holding_nothing | telling_truth | making(Handshape) | just_cold
 
+const habits_per_friend = 4
 pub const habit_count = 12
 
 // A gesture can have any of seven meanings, except that Ines's eyebrows keep one to themselves.
@@ -55,7 +57,8 @@ table chance(meaning: Meaning, is_true: Bool) -> Int {
 }
 
 // Whether each friend's gesture has one meaning, in the order of the gestures, each friend has one
-// habit of each kind, and Ines's eyebrows mean what they always do.
+// habit of each kind, and Ines's eyebrows mean what they always do. The claims check the dealing
+// against this, so it has its own 4 for the number of habits that a friend has.
 pub fn is_full_set(habits: [Habit]) -> Bool {
   habits.size == habit_count
     and habits[0].meaning == :holding_nothing
@@ -69,35 +72,37 @@ pub fn deal_habits(edit rng: Rng) -> List<Habit> {
   claim is_full_set(result)
 
   var habits = List<Habit>()
-  habits.extend(deal_to(:ines, edit rng))
-  habits.extend(deal_to(:kofi, edit rng))
-  habits.extend(deal_to(:bea, edit rng))
+  for friend in friend_seats { habits.extend(deal_to(friend, edit rng)) }
   habits
 }
 
 // Gives a friend one habit of each kind.
-fn deal_to(friend: Seat, edit rng: Rng) -> [Habit; 4] {
+fn deal_to(friend: Seat, edit rng: Rng) -> [Habit; habits_per_friend] {
   require friend != :you
-  claim every at in 0..4 { Int(result[at].gesture) == first_habit(friend) + at }
-  claim every a in 0..4, b in 0..a { not result[a].meaning.is_like(result[b].meaning) }
+  claim every at in 0..habits_per_friend { Int(result[at].gesture) == first_habit(friend) + at }
+  claim every a in 0..habits_per_friend, b in 0..a {
+    not result[a].meaning.is_like(result[b].meaning)
+  }
+
   claim if friend == :ines { result[0].meaning == :holding_nothing }
 
   favorite = Handshape.all[rng.below(Handshape.all.size)]
-  var meanings: [Meaning; 4] = [:holding_nothing, :telling_truth, :making(favorite), :just_cold]
+  var meanings: [Meaning; habits_per_friend] = [
+    :holding_nothing,
+    :telling_truth,
+    :making(favorite),
+    :just_cold,
+  ]
 
   // Ines's eyebrows come first, and are famous, so they always mean the same.
   first_shuffled = if friend == :ines { 1 } else { 0 }
   rng.shuffle(edit meanings[first_shuffled..])
   first = first_habit(friend)
-  [
-    Habit { gesture: Gesture.all[first], meaning: meanings[0] },
-    Habit { gesture: Gesture.all[first + 1], meaning: meanings[1] },
-    Habit { gesture: Gesture.all[first + 2], meaning: meanings[2] },
-    Habit { gesture: Gesture.all[first + 3], meaning: meanings[3] },
-  ]
+  arrays.filled_by(at => Habit { gesture: Gesture.all[first + at], meaning: meanings[at] })
 }
 
-fn first_habit(friend: Seat) -> Size { 4 * Int(friend) }
+// Where a friend's habits start, both in a full set and among the gestures.
+fn first_habit(friend: Seat) -> Size { habits_per_friend * Int(friend) }
 
 // Deals a friend's habits afresh, until at least two of them are of another kind than they were.
 pub fn redeal(edit habits: List<Habit>, friend: Seat, edit rng: Rng) {
@@ -111,7 +116,7 @@ pub fn redeal(edit habits: List<Habit>, friend: Seat, edit rng: Rng) {
   first = first_habit(friend)
   loop {
     fresh = deal_to(friend, edit rng)
-    changes = [0, 1, 2, 3].count(at => not fresh[at].meaning.is_like(habits[first + at].meaning))
+    changes = fresh.count(habit => not habit.meaning.is_like(habits[Int(habit.gesture)].meaning))
     if changes >= 2 {
       for at, habit in fresh { habits[first + at] = habit }
       return
@@ -119,7 +124,8 @@ pub fn redeal(edit habits: List<Habit>, friend: Seat, edit rng: Rng) {
   }
 }
 
-// Whether at least two of this friend's gestures have changed to another kind of habit.
+// Whether at least two of this friend's gestures have changed to another kind of habit. As a
+// check on `redeal`, it counts out a friend's four habits with its own numbers.
 pub spec fn has_new_habits(friend: Seat, before: [Habit], after: [Habit]) -> Bool {
   first = 4 * Int(friend)
   change_at(before, after, first)
