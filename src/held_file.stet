@@ -15,12 +15,11 @@ pub type HeldFile { pub readonly path: Path, held: Version? }
 
 // Takes the file if there is one. Fails with :busy if another run has it.
 pub fn HeldFile.open(path: Path, max_bytes: Size) -> HeldFile {
-  if io.stat(path) is some(found) and found.kind != :file {
-    fail io.error(path, if found.kind == :folder { :is_folder } else { :not_file })
+  // A pipe or a device is never opened, since even that can disturb whatever is using it.
+  if io.stat(path) is some(found) and found.kind is not :file | :folder {
+    fail io.error(path, :not_file)
   }
 
-  // `io.stat` also finds nothing if a file is named as a folder, so only this says that it's
-  // missing.
   file = io.open_to_write(path, create: false) catch io.Error { reason: :missing, .. } {
     return HeldFile { path, held: none }
   }
@@ -32,7 +31,7 @@ pub fn HeldFile.open(path: Path, max_bytes: Size) -> HeldFile {
   contents = file.read_all(max_bytes)
 
   // The last run may have been killed before it made the name durable.
-  io.sync_parent(target_of(path))
+  io.sync_parent(file_details.resolve_link(path))
   HeldFile { path, held: Version { file, contents } }
 }
 
@@ -42,7 +41,7 @@ pub fn HeldFile.contents(self) -> [u8]? { @held?.contents[..] }
 pub fn HeldFile.write(edit self, contents: [u8]) {
   if @contents() == contents { return }
   before = @held.map(version => copy version.contents)
-  target = target_of(@path)
+  target = file_details.resolve_link(@path)
   @replace(target, contents)
   io.sync_parent(target) catch e {
     // The new version has the name, but may not last. The failure to report is this first one.
@@ -83,15 +82,6 @@ fn HeldFile.check_untouched(self) {
   version = @held else fail io.error(@path, :exists)
   if not has_name(version.file, @path) or version.file.read_all() != version.contents {
     fail io.error(@path, :changed)
-  }
-}
-
-// Where any links at this path lead, which needn't exist.
-fn target_of(path: Path) -> Path {
-  file_details.resolve_link(path) catch e {
-    // It's also denied if a link leads into a missing folder. An open fails with the real reason.
-    if e.reason is :denied { _ = io.open_to_write(path, create: false) }
-    fail e
   }
 }
 

@@ -2,7 +2,7 @@ import system { FakeDisk }
 
 with Fs, Disk, FileInfo, FileControl = FakeDisk.new()
 
-fn holding(path: Path, contents: Str) -> HeldFile {
+pub fn holding(path: Path, contents: Str) -> HeldFile {
   var file = HeldFile.open(path, 100)
   file.write(contents)
   file
@@ -82,83 +82,4 @@ test "what was written survives a power cut" {
   file.write("two")
   Disk.restart(each(0..10))
   expect io.read("stop.sav") == "two".bytes
-}
-
-test "a link into a folder that has moved leads to no such file" {
-  io.make_folders("winter")
-  file_details.make_symlink("winter/stop.sav", "link.sav")
-  var file = holding("link.sav", "one")
-  io.rename("winter", "spring")
-  expect file.write("two") fails io.Error { reason: :missing, .. }
-  expect io.read("spring/stop.sav") == "one".bytes
-}
-
-// A name for this path: itself, a link to it, or a link to that link.
-fn any_name_for(path: Path) -> Path {
-  links = each(0..=2)
-  if links == 0 { return path }
-  file_details.make_symlink(path, "link.sav")
-  if links == 1 { return "link.sav" }
-  file_details.make_symlink("link.sav", "chain.sav")
-  "chain.sav"
-}
-
-type Thing = nothing | file | folder
-
-fn put(thing: Thing, path: Path) {
-  match thing {
-    :nothing => {}
-    :file => io.save(path, "mints")
-    :folder => io.make_folders(path)
-  }
-}
-
-// Why the work fails, if it does.
-fn reason_for(work: fn() fails io.Error) -> system.FsError? {
-  work() catch e { return e.reason }
-  none
-}
-
-// Nobody else is running and nothing is forbidden, so neither can be the reason.
-test "however a path is spelled or linked, a refusal says what's really in the way" {
-  thing = each(Thing.all)
-  put(thing, "winter")
-  paths: List<Path> = [
-    "winter/", "winter//", "winter/.", "winter/a/", "winter/a/b", "winter/a/../a/b",
-  ]
-  at = each(0..paths.size)
-  expected: system.FsError = match thing {
-    :nothing => :missing
-    :file => :not_folder
-    :folder => if at < 3 { :is_folder } else { :missing }
-  }
-
-  name = any_name_for(paths[at])
-  expect reason_for(() => { _ = holding(name, "one") }) == expected
-}
-
-test "whatever takes the place of a held file's folder, a link to it changes no answer" {
-  io.make_folders("years/winter")
-  var file = holding(any_name_for("years/winter/stop.sav"), "one")
-  folders: List<Path> = ["years/winter", "years"]
-  (at, thing) = (each(0..2), each(Thing.all))
-  io.rename(folders[at], "moved")
-  put(thing, folders[at])
-  expected: system.FsError? = match thing {
-    :nothing => :missing
-    :file => :not_folder
-    :folder => if at == 0 { none } else { :missing }
-  }
-
-  expect reason_for(() => file.write("two")) == expected
-  expect io.read(if at == 0 { "moved/stop.sav" } else { "moved/winter/stop.sav" }) == "one".bytes
-}
-
-test "a folder that really is forbidden is still denied" {
-  io.make_folders("winter")
-  name = any_name_for("winter/stop.sav")
-  var file = HeldFile.open(name, 100)
-  if each(true, false) { file.write("one") }
-  file_details.chmod("winter", each(0o500, 0o000))
-  expect reason_for(() => file.write("two")) == system.FsError.denied
 }

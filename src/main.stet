@@ -2,12 +2,12 @@
 //
 // Reads the player's lines from standard input, and prints the game's.
 import cli
-import error
 import io
 import ./commands
 import ./game { Game }
 import ./held_file { HeldFile }
 import ./page { Page }
+import ./refusals
 import ./saves
 
 // A bluffing game in sign, at a freezing bus stop. Type help while you play.
@@ -27,13 +27,13 @@ LostOutput is Shown {
 
 // Saves the game and only then prints the page, so that nothing that was seen can be taken back.
 // Going home isn't saved, which keeps the player's place.
-fn show(page: Page, game: Game, edit save: HeldFile?) {
+fn save_and_print(page: Page, game: Game, edit save: HeldFile?) {
   claim before Console.print(_) {
     old save is none or game.is_over() or HeldFile.write returned _
   }
 
   if not game.is_over() and edit save is some(file) {
-    file.write(saves.encode(game)) catch e { fail refusal(file.path, e) }
+    file.write(saves.encode(game)) catch e { fail refusals.of_file(file.path, e) }
   }
 
   for line in page.lines { Console.print(line) }
@@ -42,15 +42,9 @@ fn show(page: Page, game: Game, edit save: HeldFile?) {
   if save is not none and Stdout.flush() is :failed(_) { fail LostOutput {} }
 }
 
-// Names the save as the player did, whichever link or folder the failure came from.
-fn refusal(path: Path, failure: io.Error) -> error.Error {
-  if failure.reason is :busy | :exists { return error.other("{path}: another run is using it") }
-  error.other("{io.error(path, failure.reason)}")
-}
-
 fn open_game(seed: Int?, save: HeldFile?, edit page: Page) -> Game {
   if save is some(file) and file.contents() is some(saved) {
-    game = saves.decode(saved) catch why { fail error.other("{file.path}: {why.message}") }
+    game = saves.decode(saved) catch why { fail refusals.of_contents(file.path, why) }
     game.show_return(edit page)
     return game
   }
@@ -69,14 +63,14 @@ fn play(seed: Int?, path: Path?) {
   claim never uses Console except [Console.print]
 
   var save = if path is some(named) {
-    HeldFile.open(named, saves.max_bytes) catch e { fail refusal(named, e) }
+    HeldFile.open(named, saves.max_bytes) catch e { fail refusals.of_file(named, e) }
   } else {
     none
   }
 
   var opening = Page.new(), input = io.stdin()
   var game = open_game(seed, save, edit opening)
-  show(opening, game, edit save)
+  save_and_print(opening, game, edit save)
 
   while not game.is_over() {
     invariant (save is none) == (path is none)
@@ -84,7 +78,7 @@ fn play(seed: Int?, path: Path?) {
     line = input.read_line()
     var page = Page.new()
     game.respond(if line is some(typed) { commands.parse(typed) } else { :quit }, edit page)
-    show(page, game, edit save)
+    save_and_print(page, game, edit save)
   }
 }
 
