@@ -85,7 +85,7 @@ pub fn Game.is_in_step(self) -> Bool {
 
 pub fn Game.is_over(self) -> Bool { @phase is :gone_home }
 
-// The terms of these claims are in turns.stet, under the names that README.md gives for each rule.
+// Takes one command. The terms of its claims are defined in turns.stet.
 pub fn Game.respond(edit self, command: Command, edit page: Page) {
   proved require @is_in_step()
   spec before = old self

@@ -2,6 +2,7 @@
 // the helpers at the top.
 import server/scenarios { CommandResult, becomes_true, run_command, start_command }
 import ./game { Sitting }
+import ./transcripts { with_typing }
 
 pub fn with_game(scene: fn()) { scenarios.run(main, autostart: false, scene) }
 
@@ -90,22 +91,22 @@ test "without a seed, each sitting is different" with scenarios {
   })
 }
 
-test "the game in README.md is played as it's shown" with scenarios {
+const readme: [u8] = embed "../README.md"
+
+// Checks that README.md has these lines, as a whole indented block.
+fn expect_in_readme(example: Str) {
+  rows = example.lines().map(line => if line.is_empty() { "" } else { "    {line}" })
+  (_, some(rest)) = readme.utf8_lossy().cut_text("\n\n{rows[0]}\n") else panic("no such example")
+  expect rest.lines().first_items(rows.size).join("\n") == (rows[1..] + [""]).join("\n")
+}
+
+test "the examples in README.md run as they're shown" with scenarios {
+  (first, second) = ("--seed 42 --save stop.sav", "--save stop.sav")
   with_game(() => {
-    expect run_command("--seed 11", input: "\n\n\n1\noff\n").stdout.contains("""
-      --- Line 5, for 5 warmth --- Ines 27, Kofi 30, Bea 33, You 30
-          She blows into it, as hard as she can, for a WEEK.
-      Ines claims WEEK: a flat, tapped twice on the wrist.
-      In mittens, it could just as well be minute, century or tantrum.
-        ~ Ines raises her eyebrows early.
-        ~ Ines rocks back on one heel.
-      You hold fist, claw, beak. Mitten off? (off, or Enter to let it go)
-      You demand the mitten off. It's a fist: CENTURY!
-          She blows into it, as hard as she can, for a CENTURY.
-      A bluff. Ines loses 5 warmth to you.
-      'That's how we signed it at my school,' tries Ines. Bea taught there.
-        + New in your field guide: Ines, winter plumage. Raises her eyebrows early
-          when holding nothing.
-      """)
+    played = with_typing(run_command(first, input: "off\nquit\n").stdout, ["off", "quit"])
+    (_, after_introduction) = played.cut_text("help at any time.\n\n")
+    expect_in_readme("$ tmp/main {first}")
+    expect_in_readme(after_introduction else panic("there's no introduction"))
+    expect_in_readme("$ tmp/main {second}\n{before_goodbye(run_command(second).stdout)}")
   })
 }

@@ -1,5 +1,5 @@
 import random
-import server/scenarios
+import server/scenarios { run_command }
 import ./game { FaceDown, Sitting }
 import ./jokes
 import ./main { with_game }
@@ -95,6 +95,26 @@ test "the heater goes to the right player, whoever wins, and is shared in a tie"
   var winners = List<List<Seat>>()
   for seed in 0..30 { winners.append(refereed_sitting(seed)) }
   expect Seat.all.all(seat => winners.has([seat])) and winners.any(seats => seats.size > 1)
+}
+
+test "a caught bluff is told in order, from the claim to the new entry" with scenarios {
+  with_game(() => {
+    expect run_command("--seed 11", input: "\n\n\n1\noff\n").stdout.contains("""
+      --- Line 5, for 5 warmth --- Ines 27, Kofi 30, Bea 33, You 30
+          She blows into it, as hard as she can, for a WEEK.
+      Ines claims WEEK: a flat, tapped twice on the wrist.
+      In mittens, it could just as well be minute, century or tantrum.
+        ~ Ines raises her eyebrows early.
+        ~ Ines rocks back on one heel.
+      You hold fist, claw, beak. Mitten off? (off, or Enter to let it go)
+      You demand the mitten off. It's a fist: CENTURY!
+          She blows into it, as hard as she can, for a CENTURY.
+      A bluff. Ines loses 5 warmth to you.
+      'That's how we signed it at my school,' tries Ines. Bea taught there.
+        + New in your field guide: Ines, winter plumage. Raises her eyebrows early
+          when holding nothing.
+      """)
+  })
 }
 
 test "a tie is announced, and counts as a heater night for each" with scenarios {
