@@ -1,5 +1,4 @@
 // The four players, and the handshape cards that they hold.
-import arrays
 import bytes { Bytes }
 import random { Rng }
 import ./words { Handshape }
@@ -47,10 +46,14 @@ pub type Deck { cards: [Handshape; deck_size] }
 pub Deck is Bytes
 
 // Each handshape's copies together. Another order would change what every seed deals.
-const unshuffled: [Handshape; deck_size] = arrays.filled_by(at => Handshape.all[at / copies])
+fn unshuffled() -> [Handshape; deck_size] {
+  var cards = [Handshape.beak; deck_size]
+  for at in 0..deck_size { cards[at] = Handshape.all[at / copies] }
+  cards
+}
 
 pub fn Deck.shuffled(edit rng: Rng) -> Deck {
-  var cards = unshuffled
+  var cards = unshuffled()
   rng.shuffle(edit cards)
   Deck { cards }
 }

@@ -1,6 +1,5 @@
 // The friends' tells. Each friend always has the same four gestures, but what they mean is dealt
 // afresh for each sitting and at each moult, so there's always something to learn.
-import arrays
 import random { Rng }
 import ./cards { Hand, Seat, friend_seats }
 import ./words { Handshape }
@@ -98,7 +97,12 @@ fn deal_to(friend: Seat, edit rng: Rng) -> [Habit; habits_per_friend] {
   first_shuffled = if friend == :ines { 1 } else { 0 }
   rng.shuffle(edit meanings[first_shuffled..])
   first = first_habit(friend)
-  arrays.filled_by(at => Habit { gesture: Gesture.all[first + at], meaning: meanings[at] })
+  [
+    Habit { gesture: Gesture.all[first], meaning: meanings[0] },
+    Habit { gesture: Gesture.all[first + 1], meaning: meanings[1] },
+    Habit { gesture: Gesture.all[first + 2], meaning: meanings[2] },
+    Habit { gesture: Gesture.all[first + 3], meaning: meanings[3] },
+  ]
 }
 
 // Where a friend's habits start, both in a full set and among the gestures.
